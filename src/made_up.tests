@@ -1,4 +1,5 @@
 // Made-up drafts, for the tests of the other modules.
+import random
 import ./draft { Draft, Place, Shaft }
 
 pub fn draft_of(threading: List<Place>, lifts: List<List<Shaft>>) -> Draft {
@@ -15,4 +16,27 @@ pub fn Sketch.draft(self) -> Draft {
     threading: @threading.map(place => Place(place)),
     lifts: @lifts.map(shafts => Set.of(shafts.map(shaft => Shaft(shaft)))),
   }
+}
+
+// Makes a draft whose shafts are copies of a few `kinds`, so that it has plenty to reduce. One
+// crossing of the lift plan is then flipped, which may be all that tells two shafts apart.
+pub fn disguised(seed: u64, ends: Size, picks: Shaft, shafts: Shaft, kinds: Shaft) -> Draft {
+  var rng = random.new(seed)
+  kind_of_shaft = List.filled_by(shafts, _ => rng.below(kinds))
+  var lifts = List<Set<Shaft>>()
+  for _ in 0..picks {
+    rises = List.filled_by(kinds, _ => rng.chance(0.5))
+    var lift = Set<Shaft>()
+    for index, kind in kind_of_shaft {
+      if rises[kind] { lift.add(index + 1) }
+    }
+
+    lifts.push(lift)
+  }
+
+  flipped = rng.between(1, shafts)
+  edit lift = lifts[rng.below(picks)]
+  if not lift.swap_remove(flipped) { lift.add(flipped) }
+
+  Draft { threading: List.filled_by(ends, _ => Place(rng.between(1, shafts))), lifts }
 }
