@@ -27,3 +27,31 @@ pub fn Draft.is_up(self, end: Size, pick: Size) -> Bool {
 pub fn Draft.shafts_used(self) -> Size {
   Set.of(@threading.filter(place => place != no_shaft)).size
 }
+
+// Returns how many shafts a loom needs for the threading as it's numbered.
+pub fn Draft.highest_shaft(self) -> Place {
+  claim @fits_on(result)
+  claim result == no_shaft or @threading.has(result)
+
+  @threading.max() else no_shaft
+}
+
+pub spec fn Draft.fits_on(self, shafts: Int) -> Bool {
+  every place in @threading { place <= shafts }
+}
+
+// Every crossing is the same, from one selvage to the other.
+pub spec fn same_cloth(a: Draft, b: Draft) -> Bool {
+  a.threading.size == b.threading.size
+    and a.lifts.size == b.lifts.size
+    and every end in 0..a.threading.size {
+      every pick in 0..a.lifts.size { a.is_up(end, pick) == b.is_up(end, pick) }
+    }
+}
+
+// No threading and lift plan at all give the draft's cloth on a loom with this many shafts.
+pub spec fn needs_more_than(draft: Draft, shafts: Int) -> Bool {
+  every other: Draft {
+    if same_cloth(draft, other) { not other.fits_on(shafts) }
+  }
+}
