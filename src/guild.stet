@@ -7,6 +7,6 @@ pub type Drawdown = List<List<Bool>>
 pub port Guild {
   drawdown(draft: Draft) readonly -> Drawdown
 
-  // The slow reduction, which compares every pair of ends.
+  // The slow reduction, which compares every pair of ends. Only tests may call it (package.stet).
   reduce(draft: Draft) readonly -> Draft
 }

@@ -1,0 +1,61 @@
+// The page that the weaver takes to her loom.
+import ./draft { Draft, no_shaft }
+import ./guild { Drawdown }
+import ./loom { Fitting, Loom }
+import ./notation
+
+const ends_per_panel = 60
+const warp_on_top = "█"
+const weft_on_top = "·"
+
+fn shafts(count: Int) -> Text { count.with_noun("shaft", "shafts") }
+
+fn verdict(original: Draft, loom: Loom, fitting: Fitting) -> Text {
+  needed = shafts(fitting.draft.shafts_used())
+  headline = match fitting.verdict {
+    :fits => "It fits, on {needed}."
+    :too_few_shafts => "It won't fit: this cloth needs {needed}, however it's threaded."
+  }
+
+  "{headline}\nThe original uses {shafts(original.shafts_used())}, and your loom has {loom.shafts}.\n"
+}
+
+fn threading(draft: Draft) -> Text {
+  var text = "Threading, from left to right\n" + notation.write_threading(draft.threading)
+  if draft.threading.has(no_shaft) {
+    text += "An end marked - never rises. Leave it out of the heddles, and pass the shuttle over it.\n"
+  }
+
+  text
+}
+
+// Draws a wide cloth in panels, one below another, so that no line wraps.
+fn picture(cloth: Drawdown, ends: Size) -> Text {
+  var text =
+    "Cloth, with {warp_on_top} where the warp is on top and {weft_on_top} where the weft is\n"
+  label_width = "{cloth.size}".size
+  for first in 0..ends by ends_per_panel {
+    last = min(first + ends_per_panel, ends)
+    if ends > ends_per_panel { text += "\nEnds {first + 1} to {last}\n" }
+    for pick, row in cloth {
+      text += "{pick + 1}".pad_start(label_width) + " "
+      for is_up in row[first..last] {
+        text += if is_up { warp_on_top } else { weft_on_top }
+      }
+
+      text += "\n"
+    }
+  }
+
+  text
+}
+
+pub fn write(original: Draft, loom: Loom, fitting: Fitting, cloth: Drawdown) -> Text {
+  draft = fitting.draft
+  [
+    verdict(original, loom, fitting),
+    threading(draft),
+    "Lift plan: the shafts to raise\n" + notation.write_lift_plan(draft.lifts),
+    picture(cloth, draft.threading.size),
+  ].join("\n")
+}
