@@ -36,6 +36,18 @@ pub fn Draft.highest_shaft(self) -> Place {
   @threading.max() else no_shaft
 }
 
+// Returns how many ends are on each shaft, from shaft 1 to the highest.
+pub fn Draft.loads(self) -> List<Size> {
+  var loads = List.filled(@highest_shaft(), Size(0))
+  for place in @threading {
+    if place != no_shaft { loads[place - 1] += 1 }
+  }
+
+  loads
+}
+
+pub spec fn Draft.ends_on(self, shaft: Int) -> Int { @threading.count(place => place == shaft) }
+
 pub spec fn Draft.fits_on(self, shafts: Int) -> Bool {
   every place in @threading { place <= shafts }
 }

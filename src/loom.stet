@@ -1,15 +1,35 @@
 // Decides whether a draft fits a weaver's loom, and how.
 import ./draft { Draft, needs_more_than, same_cloth }
 import ./reduction
+import ./spreading { Duty }
 
 pub type Count = Int where it >= 1, "has to be 1 or more"
 
-pub data Loom { shafts: Count }
+pub type Heddles = plenty | on_each_shaft(Count)
 
-pub type Verdict = fits | too_few_shafts
+pub data Loom { shafts: Count, heddles: Heddles }
+
+pub type Verdict = fits | too_few_shafts | too_few_heddles
 
 // The new draft. If it doesn't fit, it's on the fewest shafts that any loom would need.
-pub data Fitting { verdict: Verdict, draft: Draft }
+pub data Fitting {
+  verdict: Verdict,
+  draft: Draft,
+  fewest_shafts: Size,  // what the cloth needs when there are plenty of heddles
+}
+
+// When all shafts have the same heddles, each one stays where it is, and its overflow goes onto as
+// few of the spare shafts behind as will hold it. Returns none if there aren't enough of those.
+fn share_evenly(loads: [Size], shafts: Count, heddles: Count) -> List<Duty>? {
+  if loads.sum(load => load.ceil_div(heddles)) > shafts { return none }
+
+  var duties = List.filled_by(loads.size, index => Duty { source: index + 1, heddles })
+  for index, load in loads {
+    for _ in 1..load.ceil_div(heddles) { duties.push(Duty { source: index + 1, heddles }) }
+  }
+
+  duties
+}
 
 pub fn Loom.fit(self, original: Draft) -> Fitting {
   claim same_cloth(original, result.draft)
@@ -17,9 +37,16 @@ pub fn Loom.fit(self, original: Draft) -> Fitting {
   claim if result.verdict is :too_few_shafts { needs_more_than(original, @shafts) }
 
   reduced = reduction.reduce(original)
-  if reduced.highest_shaft() > @shafts {
-    return Fitting { verdict: :too_few_shafts, draft: reduced }
+  fewest_shafts = reduced.highest_shaft()
+  if fewest_shafts > @shafts {
+    return Fitting { verdict: :too_few_shafts, draft: reduced, fewest_shafts }
   }
 
-  Fitting { verdict: :fits, draft: reduced }
+  shared = match @heddles {
+    :plenty => return Fitting { verdict: :fits, draft: reduced, fewest_shafts }
+    :on_each_shaft(heddles) => share_evenly(reduced.loads(), @shafts, heddles)
+  }
+
+  duties = shared else return Fitting { verdict: :too_few_heddles, draft: reduced, fewest_shafts }
+  Fitting { verdict: :fits, draft: spreading.spread(reduced, duties), fewest_shafts }
 }

@@ -1,4 +1,4 @@
-// rethread [DRAFT] --shafts N
+// rethread [DRAFT] --shafts N [--heddles N]
 //
 // Reads a draft, fits it to the loom, has the guild's code check the cloth, and prints the result.
 import cli
@@ -14,9 +14,12 @@ import ./printout
 data Options {
   draft: cli.File?,  // the draft to read, in place of standard input
   shafts: Count,     // how many shafts your loom has
+  heddles: Count?,   // how many heddles each shaft has, if they might run short
 }
 
-Options is cli.Cli { draft as "DRAFT", shafts as "-s --shafts N" }
+Options is cli.Cli {
+  draft as "DRAFT", shafts as "-s --shafts N", heddles as "--heddles N"
+}
 
 const exit_fits = 0
 const exit_does_not_fit = 1
@@ -24,6 +27,13 @@ const exit_bad_input = 2
 const exit_no_answer = 3
 
 type Failure = bad_input(Text) | cloth_differs | write_failed(Text)
+
+fn Options.loom(self) -> Loom {
+  Loom {
+    shafts: @shafts,
+    heddles: if @heddles is some(count) { :on_each_shaft(count) } else { :plenty },
+  }
+}
 
 fn read_draft(file: cli.File?) -> Draft {
   bytes = io.reader_or_stdin(file?.path()).read_all() catch e { fail Failure.bad_input("{e}") }
@@ -39,7 +49,7 @@ fn checked_cloth(original: Draft, rethreaded: Draft) -> Drawdown {
 }
 
 fn run(options: Options) -> u8 {
-  loom = Loom { shafts: options.shafts }
+  loom = options.loom()
   original = read_draft(options.draft)
   fitting = loom.fit(original)
   cloth = checked_cloth(original, fitting.draft)

@@ -7,14 +7,18 @@ import ./made_up { Sketch }
 const plain_weave = "threading: - 1 2 3 4\ntieup: 1+3 2+4\ntreadling: 1 2\n"
 
 fn with_tool(scene: fn()) {
-  files = [("plain", plain_weave), ("bad", "threading: 1\nliftplan: one\n")]
-  scenarios.run(main, autostart: false, files: files.map(x => (x.0, x.1.bytes)), scene)
+  files = [("plain", plain_weave.bytes), ("bad", "threading: 1\nliftplan: one\n".bytes)]
+  scenarios.run(main, autostart: false, files: files, scene)
 }
 
 test "a draft that fits gets a threading, a lift plan and a picture" with scenarios {
   page = """
     It fits, on 2 shafts.
     The original uses 4 shafts, and your loom has 2.
+
+    Shaft  Heddles needed
+        1               2
+        2               2
 
     Threading, from left to right
     threading: - 1 2 1 2  # ends 1 to 5
@@ -43,6 +47,24 @@ test "a draft that doesn't fit is still shown on its fewest shafts" with scenari
       "It won't fit: this cloth needs 2 shafts, however it's threaded.\n"
     )
     expect result.stdout.contains("threading: - 1 2 1 2")
+  })
+}
+
+test "crowded shafts are spread if there are enough spare ones" with scenarios {
+  with_tool(() => {
+    spread = run_command("plain --shafts 4 --heddles 1")
+    expect spread.exit_code == 0
+    expect spread.stdout.starts_with(
+      "It fits, on 4 shafts: 2 for the cloth, and 2 more to have enough heddles.\n"
+    )
+    expect spread.stdout.contains("threading: - 1 2 3 4")
+      and spread.stdout.contains("liftplan: 2+4")
+
+    short = run_command("plain --shafts 3 --heddles 1")
+    expect short.exit_code == 1
+    expect short.stdout.starts_with(
+      "It won't fit: 2 shafts would do, but there are too few heddles"
+    )
   })
 }
 

@@ -1,4 +1,5 @@
 // The page that the weaver takes to her loom.
+import unicode
 import ./draft { Draft, no_shaft }
 import ./guild { Drawdown }
 import ./loom { Fitting, Loom }
@@ -11,13 +12,23 @@ const weft_on_top = "·"
 fn shafts(count: Int) -> Text { count.with_noun("shaft", "shafts") }
 
 fn verdict(original: Draft, loom: Loom, fitting: Fitting) -> Text {
-  needed = shafts(fitting.draft.shafts_used())
+  fewest = shafts(fitting.fewest_shafts)
+  used = fitting.draft.shafts_used()
   headline = match fitting.verdict {
-    :fits => "It fits, on {needed}."
-    :too_few_shafts => "It won't fit: this cloth needs {needed}, however it's threaded."
+    :fits if used == fitting.fewest_shafts => "It fits, on {fewest}."
+    :fits => "It fits, on {shafts(used)}: {fitting.fewest_shafts} for the cloth, and {used - fitting.fewest_shafts} more to have enough heddles."
+    :too_few_shafts => "It won't fit: this cloth needs {fewest}, however it's threaded."
+    :too_few_heddles =>
+      "It won't fit: {fewest} would do, but there are too few heddles, however it's spread."
   }
 
   "{headline}\nThe original uses {shafts(original.shafts_used())}, and your loom has {loom.shafts}.\n"
+}
+
+fn heddles_needed(draft: Draft) -> Text {
+  var rows: List<List<Text>> = [["Shaft", "Heddles needed"]]
+  for index, load in draft.loads() { rows.push(["{index + 1}", "{load}"]) }
+  unicode.format_table(rows, [:right, :right])
 }
 
 fn threading(draft: Draft) -> Text {
@@ -54,6 +65,7 @@ pub fn write(original: Draft, loom: Loom, fitting: Fitting, cloth: Drawdown) -> 
   draft = fitting.draft
   [
     verdict(original, loom, fitting),
+    heddles_needed(draft),
     threading(draft),
     "Lift plan: the shafts to raise\n" + notation.write_lift_plan(draft.lifts),
     picture(cloth, draft.threading.size),

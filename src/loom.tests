@@ -1,0 +1,99 @@
+import ./draft { Place }
+import ./guild { Guild }
+import ./made_up { disguised, draft_of }
+
+// Lists the heddles on each shaft. No shaft could use more than one for each end.
+fn heddle_list(loom: Loom, ends: Size) -> List<Int> {
+  match loom.heddles {
+    :plenty => List.filled(loom.shafts, Int(ends))
+    :on_each_shaft(count) => List.filled(loom.shafts, Int(count))
+  }
+}
+
+fn has_room(heddles: [Int], threading: [Place]) -> Bool {
+  threading.all(
+    place => place == 0
+      or place <= heddles.size and threading.count(other => other == place) <= heddles[place - 1]
+  )
+}
+
+// A lift plan exists if ends that share a shaft cross every pick alike, and loose ones stay down.
+fn has_lift_plan(cloth: [List<Bool>], threading: [Place]) -> Bool {
+  for end, place in threading {
+    if place == 0 and cloth.any(row => row[end]) { return false }
+    for other in 0..end {
+      if threading[other] == place and cloth.any(row => row[other] != row[end]) { return false }
+    }
+  }
+
+  true
+}
+
+// The slow model. It tries every way to finish a threading, and returns the fewest shafts that any
+// of those that work use.
+fn fewest_by_trying(cloth: [List<Bool>], heddles: [Int], start: List<Place>) -> Int? {
+  if not has_room(heddles, start) or not has_lift_plan(cloth, start) { return none }
+  if start.size == cloth[0].size { return Set.of(start).count(place => place != 0) }
+
+  List
+    .filled_by(heddles.size + 1, place => Place(place))
+    .filter_map(place => fewest_by_trying(cloth, heddles, start + [place]))
+    .min()
+}
+
+fn expect_best_fit(draft: Draft, loom: Loom) {
+  cloth = Guild.drawdown(draft)
+  heddles = heddle_list(loom, draft.threading.size)
+  fitting = loom.fit(draft)
+  expect Guild.drawdown(fitting.draft) == cloth
+
+  if fewest_by_trying(cloth, heddles, []) is some(fewest) {
+    expect fitting.verdict == :fits and has_room(heddles, fitting.draft.threading)
+    expect fitting.draft.shafts_used() == fewest
+  } else {
+    with_plenty = List.filled(loom.shafts, Int(draft.threading.size))
+    is_short_of_shafts = fewest_by_trying(cloth, with_plenty, []) is none
+    expect fitting.verdict == if is_short_of_shafts { :too_few_shafts } else { :too_few_heddles }
+  }
+}
+
+type Few = Int where 1 <= it <= 5
+
+test "with plenty of heddles, it does as well as trying every threading" (seed: u64, shafts: Few) {
+  expect_best_fit(disguised(seed, ends: 6, picks: 3, shafts: 6, kinds: 4), Loom {
+    shafts,
+    heddles: :plenty,
+  })
+}
+
+test "with equal heddles, it does as well as trying every threading" (
+  seed: u64,
+  shafts: Few,
+  heddles: Few,
+) {
+  expect_best_fit(disguised(seed, ends: 7, picks: 3, shafts: 6, kinds: 3), Loom {
+    shafts,
+    heddles: :on_each_shaft(heddles),
+  })
+}
+
+test "a crowded shaft takes turns with a spare one, which rises with it" {
+  draft = draft_of([1, 1, 2, 1, 1, 0, 1], [[1], [2]])
+  fitting = Loom { shafts: 8, heddles: :on_each_shaft(3) }.fit(draft)
+  expect fitting == Fitting {
+    verdict: :fits,
+    draft: draft_of([1, 3, 2, 1, 3, 0, 1], [[1, 3], [2]]),
+    fewest_shafts: 2,
+  }
+}
+
+test "a shaft that's exactly full isn't spread" {
+  draft = draft_of([1, 1, 1], [[1]])
+  expect Loom { shafts: 2, heddles: :on_each_shaft(3) }.fit(draft).draft == draft
+}
+
+test "a loom can be as large as she likes" {
+  draft = draft_of([1, 2], [[1], [2]])
+  most = Int.max_value()
+  expect Loom { shafts: most, heddles: :on_each_shaft(each(1, most)) }.fit(draft).draft == draft
+}

@@ -1,0 +1,51 @@
+// Spreads the ends of crowded shafts over spare ones, which then rise with them.
+import ./draft { Draft, Place, Shaft, no_shaft }
+
+pub type HeddleCount = Int where it >= 0
+
+// What one of the loom's shafts is used for: it takes some of the ends of the reduced draft's
+// shaft `source`. If it's left empty, its source is `no_shaft`.
+pub data Duty { source: Place, heddles: HeddleCount }
+
+// Deals each shaft's ends out in turn to the loom's shafts that stand for it, so that each of those
+// is threaded across the warp and not bunched on one side. A shaft drops out when it's full.
+fn deal_ends(threading: [Place], duties: [Duty]) -> List<Place> {
+  var turns = Map<Place, Deque<Size>>()
+  for index, duty in duties {
+    if duty.heddles > 0 { turns.get_or_insert(duty.source, Deque()).push_back(index) }
+  }
+
+  var dealt = List<Place>(), free: List<HeddleCount> = duties.map(duty => duty.heddles)
+  for source in threading {
+    if source == no_shaft {
+      dealt.push(no_shaft)
+      continue
+    }
+
+    edit turn = turns.get(source) else panic("every shaft has a place on the loom")
+    index = turn.pop_front() else panic("the duties give every shaft enough heddles")
+    dealt.push(index + 1)
+    free[index] -= 1
+    if free[index] > 0 { turn.push_back(index) }
+  }
+
+  dealt
+}
+
+fn widen_lift(lift: Set<Shaft>, duties: [Duty]) -> Set<Shaft> {
+  var widened = Set<Shaft>()
+  for index, duty in duties {
+    if duty.source != no_shaft and lift.has(duty.source) { widened.add(index + 1) }
+  }
+
+  widened
+}
+
+// Moves a draft onto the loom's shafts, whose duties are listed from shaft 1. They have to give
+// every end a heddle.
+pub fn spread(draft: Draft, duties: [Duty]) -> Draft {
+  Draft {
+    threading: deal_ends(draft.threading, duties),
+    lifts: draft.lifts.map(lift => widen_lift(lift, duties)),
+  }
+}
