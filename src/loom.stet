@@ -1,13 +1,15 @@
 // Decides whether a draft fits a weaver's loom, and how.
 import ./draft { Draft, needs_more_than, same_cloth }
 import ./reduction
-import ./spreading { Duty }
+import ./sharing
+import ./spreading { HeddleCount }
 
 pub type Count = Int where it >= 1, "has to be 1 or more"
 
-pub type Heddles = plenty | on_each_shaft(Count)
+pub type Heddles = plenty | on_each_shaft(Count) | by_shaft(List<HeddleCount>)
 
 pub data Loom { shafts: Count, heddles: Heddles }
+  where if heddles is :by_shaft(counts) { counts.size == shafts }
 
 pub type Verdict = fits | too_few_shafts | too_few_heddles
 
@@ -16,19 +18,6 @@ pub data Fitting {
   verdict: Verdict,
   draft: Draft,
   fewest_shafts: Size,  // what the cloth needs when there are plenty of heddles
-}
-
-// When all shafts have the same heddles, each one stays where it is, and its overflow goes onto as
-// few of the spare shafts behind as will hold it. Returns none if there aren't enough of those.
-fn share_evenly(loads: [Size], shafts: Count, heddles: Count) -> List<Duty>? {
-  if loads.sum(load => load.ceil_div(heddles)) > shafts { return none }
-
-  var duties = List.filled_by(loads.size, index => Duty { source: index + 1, heddles })
-  for index, load in loads {
-    for _ in 1..load.ceil_div(heddles) { duties.push(Duty { source: index + 1, heddles }) }
-  }
-
-  duties
 }
 
 pub fn Loom.fit(self, original: Draft) -> Fitting {
@@ -44,7 +33,8 @@ pub fn Loom.fit(self, original: Draft) -> Fitting {
 
   shared = match @heddles {
     :plenty => return Fitting { verdict: :fits, draft: reduced, fewest_shafts }
-    :on_each_shaft(heddles) => share_evenly(reduced.loads(), @shafts, heddles)
+    :on_each_shaft(heddles) => sharing.share_evenly(reduced.loads(), @shafts, heddles)
+    :by_shaft(counts) => sharing.share_unevenly(reduced.loads(), counts)
   }
 
   duties = shared else return Fitting { verdict: :too_few_heddles, draft: reduced, fewest_shafts }

@@ -1,3 +1,4 @@
+import random
 import ./draft { Place }
 import ./guild { Guild }
 import ./made_up { disguised, draft_of }
@@ -7,6 +8,7 @@ fn heddle_list(loom: Loom, ends: Size) -> List<Int> {
   match loom.heddles {
     :plenty => List.filled(loom.shafts, Int(ends))
     :on_each_shaft(count) => List.filled(loom.shafts, Int(count))
+    :by_shaft(counts) => counts.map(count => Int(count))
   }
 }
 
@@ -74,6 +76,15 @@ test "with equal heddles, it does as well as trying every threading" (
   expect_best_fit(disguised(seed, ends: 7, picks: 3, shafts: 6, kinds: 3), Loom {
     shafts,
     heddles: :on_each_shaft(heddles),
+  })
+}
+
+test "with unequal heddles, it does as well as trying every threading" (seed: u64, shafts: Few) {
+  var rng = random.new(seed)
+  counts = List.filled_by(shafts, _ => HeddleCount(rng.between(0, 4)))
+  expect_best_fit(disguised(rng.next(), ends: 7, picks: 3, shafts: 6, kinds: 3), Loom {
+    shafts,
+    heddles: :by_shaft(counts),
   })
 }
 

@@ -1,4 +1,4 @@
-// rethread [DRAFT] --shafts N [--heddles N]
+// rethread [DRAFT] --shafts N [--heddles N[,N...]]
 //
 // Reads a draft, fits it to the loom, has the guild's code check the cloth, and prints the result.
 import cli
@@ -6,15 +6,16 @@ import io
 import system
 import ./draft { Draft }
 import ./guild { Drawdown, Guild }
-import ./loom { Count, Loom }
+import ./loom { Count, Heddles, Loom }
 import ./notation
 import ./printout
+import ./spreading { HeddleCount }
 
 // Rethreads a weaving draft onto the fewest shafts that give the same cloth.
 data Options {
   draft: cli.File?,  // the draft to read, in place of standard input
   shafts: Count,     // how many shafts your loom has
-  heddles: Count?,   // how many heddles each shaft has, if they might run short
+  heddles: Text?,    // how many heddles each shaft has, as in 100, or 150,150,80,80 from shaft 1
 }
 
 Options is cli.Cli {
@@ -28,11 +29,24 @@ const exit_no_answer = 3
 
 type Failure = bad_input(Text) | cloth_differs | write_failed(Text)
 
-fn Options.loom(self) -> Loom {
-  Loom {
-    shafts: @shafts,
-    heddles: if @heddles is some(count) { :on_each_shaft(count) } else { :plenty },
+// Returns none unless the text is one count for all the shafts, or a count for each.
+fn parse_heddles(text: Str, shafts: Count) -> Heddles? {
+  var counts = List<HeddleCount>()
+  for part in text.split(',') {
+    counts.push(try HeddleCount.of(try part.trim().parse_digits(10)))
   }
+
+  if counts is [count] { return :on_each_shaft(try Count.of(count)) }
+  if counts.size == shafts { :by_shaft(counts) } else { none }
+}
+
+fn Options.loom(self) -> Loom {
+  text = @heddles else return Loom { shafts: @shafts, heddles: :plenty }
+  heddles = parse_heddles(text, @shafts) else fail Failure.bad_input(
+    "--heddles takes one number from 1 up, or a number for each shaft with commas between"
+  )
+
+  Loom { shafts: @shafts, heddles }
 }
 
 fn read_draft(file: cli.File?) -> Draft {

@@ -68,6 +68,28 @@ test "crowded shafts are spread if there are enough spare ones" with scenarios {
   })
 }
 
+test "each shaft can have its own number of heddles" with scenarios {
+  with_tool(() => {
+    result = run_command("plain --shafts 4 --heddles 1,0,2,1")
+    expect result.exit_code == 0
+    expect result.stdout.contains("threading: - 1 3 4 3")
+      and result.stdout.contains("liftplan: 1+4")
+    expect run_command("plain --shafts 3 --heddles 3,1,0").exit_code == 1
+  })
+}
+
+test "heddles that don't describe the loom are refused" with scenarios {
+  with_tool(() => {
+    expect run_command(
+      "plain --shafts 3 --heddles={each("0", "-1", "many", "9,9", "9,9,9,9", "9,,9")}"
+    )
+      == CommandResult {
+        exit_code: 2,
+        stderr: "rethread: --heddles takes one number from 1 up, or a number for each shaft with commas between\n",
+      }
+  })
+}
+
 test "a wide cloth is drawn in panels" with scenarios {
   with_tool(() => {
     page = run_command("-s 2", input: "threading: 1 2 x31\nliftplan: 1").stdout
