@@ -20,10 +20,27 @@ pub data Fitting {
   fewest_shafts: Size,  // what the cloth needs when there are plenty of heddles
 }
 
+// The draft needs no shaft and no heddle that the loom doesn't have.
+spec fn Loom.can_weave(self, draft: Draft) -> Bool {
+  draft.fits_on(@shafts) and match @heddles {
+    :plenty => true
+    :on_each_shaft(count) => every index in 0..@shafts { draft.ends_on(index + 1) <= count }
+    :by_shaft(counts) => every index, count in counts { draft.ends_on(index + 1) <= count }
+  }
+}
+
 pub fn Loom.fit(self, original: Draft) -> Fitting {
   claim same_cloth(original, result.draft)
-  claim if result.verdict is :fits { result.draft.fits_on(@shafts) }
+  claim if result.verdict is :fits { @can_weave(result.draft) }
   claim if result.verdict is :too_few_shafts { needs_more_than(original, @shafts) }
+  claim if result.verdict is :too_few_heddles {
+    @heddles is not :plenty and result.draft.fits_on(@shafts)
+  }
+
+  claim if result.fewest_shafts > 0 { needs_more_than(original, result.fewest_shafts - 1) }
+  claim if @heddles is :plenty or result.verdict is not :fits {
+    result.draft.fits_on(result.fewest_shafts)
+  }
 
   reduced = reduction.reduce(original)
   fewest_shafts = reduced.highest_shaft()

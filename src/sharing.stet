@@ -1,5 +1,5 @@
 // Shares a loom's shafts out among a reduced draft's, so that every end gets a heddle. A *load* is
-// the number of ends on one of the draft's shafts.
+// the number of ends on one of the draft's shafts, none of which is empty.
 //
 // Both ways of sharing use as few shafts as they can, and return none only if there's no way.
 import ./draft { no_shaft }
@@ -8,13 +8,19 @@ import ./spreading { Duty, HeddleCount }
 // When all shafts have the same heddles, each one stays where it is, and its overflow goes onto as
 // few of the spare shafts behind as will hold it.
 pub fn share_evenly(loads: [Size], shafts: Int, heddles: HeddleCount) -> List<Duty>? {
-  require heddles >= 1
+  require heddles >= 1, every load in loads { load >= 1 }
+  claim if result is some(duties) {
+    duties.size <= shafts and every duty in duties { duty.heddles == heddles }
+  }
 
   if loads.sum(load => load.ceil_div(heddles)) > shafts { return none }
 
   var duties = List.filled_by(loads.size, index => Duty { source: index + 1, heddles })
   for index, load in loads {
-    for _ in 1..load.ceil_div(heddles) { duties.push(Duty { source: index + 1, heddles }) }
+    invariant duties.size == loads.size - index + loads[..index].sum(done => done.ceil_div(heddles))
+    invariant every duty in duties { duty.heddles == heddles }
+
+    duties.grow_by(load.ceil_div(heddles) - 1, Duty { source: index + 1, heddles })
   }
 
   duties
@@ -23,6 +29,11 @@ pub fn share_evenly(loads: [Size], shafts: Int, heddles: HeddleCount) -> List<Du
 // When the shafts differ this is bin covering, where any greedy rule refuses some drafts that fit.
 // So it's a complete search, which only leaves out choices that can't do better than one it tries.
 pub fn share_unevenly(loads: [Size], heddles: [HeddleCount]) -> List<Duty>? {
+  require every load in loads { load >= 1 }
+  claim if result is some(duties) {
+    duties.size <= heddles.size and every at, duty in duties { duty.heddles == heddles[at] }
+  }
+
   // Nothing moves unless it has to.
   if fits_in_order(loads, heddles) {
     return List.filled_by(loads.size, at => Duty { source: at + 1, heddles: heddles[at] })

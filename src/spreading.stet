@@ -1,5 +1,5 @@
 // Spreads the ends of crowded shafts over spare ones, which then rise with them.
-import ./draft { Draft, Place, Shaft, no_shaft }
+import ./draft { Draft, Place, Shaft, no_shaft, same_cloth }
 
 pub type HeddleCount = Int where it >= 0
 
@@ -7,16 +7,43 @@ pub type HeddleCount = Int where it >= 0
 // shaft `source`. If it's left empty, its source is `no_shaft`.
 pub data Duty { source: Place, heddles: HeddleCount }
 
+// An end that was at `source` is now at `place`, which rises in the same picks.
+spec fn stands_for(duties: [Duty], place: Int, source: Int) -> Bool {
+  if place == no_shaft {
+    source == no_shaft
+  } else {
+    1 <= place <= duties.size and source != no_shaft and duties[place - 1].source == source
+  }
+}
+
 // Deals each shaft's ends out in turn to the loom's shafts that stand for it, so that each of those
 // is threaded across the warp and not bunched on one side. A shaft drops out when it's full.
 fn deal_ends(threading: [Place], duties: [Duty]) -> List<Place> {
+  claim result.size == threading.size
+  claim every end, source in threading { stands_for(duties, result[end], source) }
+  claim every index, duty in duties { result.count(place => place == index + 1) <= duty.heddles }
+
   var turns = Map<Place, Deque<Size>>()
   for index, duty in duties {
+    invariant every key, queue in turns {
+      every waiting in queue { waiting < duties.size and duties[waiting].source == key }
+    }
+
     if duty.heddles > 0 { turns.get_or_insert(duty.source, Deque()).push_back(index) }
   }
 
   var dealt = List<Place>(), free: List<HeddleCount> = duties.map(duty => duty.heddles)
-  for source in threading {
+  for end, source in threading {
+    invariant dealt.size == end and free.size == duties.size
+    invariant every done in 0..end { stands_for(duties, dealt[done], threading[done]) }
+    invariant every at, duty in duties {
+      dealt.count(place => place == at + 1) + free[at] == duty.heddles
+    }
+
+    invariant every key, queue in turns {
+      every waiting in queue { waiting < duties.size and duties[waiting].source == key }
+    }
+
     if source == no_shaft {
       dealt.push(no_shaft)
       continue
@@ -33,6 +60,10 @@ fn deal_ends(threading: [Place], duties: [Duty]) -> List<Place> {
 }
 
 fn widen_lift(lift: Set<Shaft>, duties: [Duty]) -> Set<Shaft> {
+  claim every index, duty in duties {
+    if duty.source != no_shaft { result.has(index + 1) == lift.has(duty.source) }
+  }
+
   var widened = Set<Shaft>()
   for index, duty in duties {
     if duty.source != no_shaft and lift.has(duty.source) { widened.add(index + 1) }
@@ -44,6 +75,10 @@ fn widen_lift(lift: Set<Shaft>, duties: [Duty]) -> Set<Shaft> {
 // Moves a draft onto the loom's shafts, whose duties are listed from shaft 1. They have to give
 // every end a heddle.
 pub fn spread(draft: Draft, duties: [Duty]) -> Draft {
+  claim same_cloth(draft, result)
+  claim result.fits_on(duties.size)
+  claim every index, duty in duties { result.ends_on(index + 1) <= duty.heddles }
+
   Draft {
     threading: deal_ends(draft.threading, duties),
     lifts: draft.lifts.map(lift => widen_lift(lift, duties)),
