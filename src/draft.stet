@@ -38,6 +38,8 @@ pub fn Draft.highest_shaft(self) -> Place {
 
 // Returns how many ends are on each shaft, from shaft 1 to the highest.
 pub fn Draft.loads(self) -> List<Size> {
+  claim every index, load in result { load == @ends_on(index + 1) }
+
   var loads = List.filled(@highest_shaft(), Size(0))
   for place in @threading {
     if place != no_shaft { loads[place - 1] += 1 }

@@ -2,6 +2,7 @@
 import ./draft { Draft, needs_more_than, same_cloth }
 import ./reduction
 import ./sharing
+import ./shortage
 import ./spreading { HeddleCount }
 
 pub type Count = Int where it >= 1, "has to be 1 or more"
@@ -32,6 +33,14 @@ spec fn Loom.can_weave(self, draft: Draft) -> Bool {
 pub fn Loom.fit(self, original: Draft) -> Fitting {
   claim same_cloth(original, result.draft)
   claim if result.verdict is :fits { @can_weave(result.draft) }
+
+  // She's never refused when some threading would do. For unequal heddles, that's only tested.
+  claim if result.verdict is not :fits and @heddles is not :by_shaft(_) {
+    every other: Draft {
+      if same_cloth(original, other) { not @can_weave(other) }
+    }
+  }
+
   claim if result.verdict is :too_few_shafts { needs_more_than(original, @shafts) }
   claim if result.verdict is :too_few_heddles {
     @heddles is not :plenty and result.draft.fits_on(@shafts)
@@ -48,10 +57,21 @@ pub fn Loom.fit(self, original: Draft) -> Fitting {
     return Fitting { verdict: :too_few_shafts, draft: reduced, fewest_shafts }
   }
 
+  loads = reduced.loads()
   shared = match @heddles {
     :plenty => return Fitting { verdict: :fits, draft: reduced, fewest_shafts }
-    :on_each_shaft(heddles) => sharing.share_evenly(reduced.loads(), @shafts, heddles)
-    :by_shaft(counts) => sharing.share_unevenly(reduced.loads(), counts)
+    :on_each_shaft(heddles) => {
+      prove every other: Draft {
+        if same_cloth(original, other) and @can_weave(other) {
+          loads.sum(load => load.ceil_div(heddles)) <= @shafts
+        }
+      } by {
+        shortage.counting_is_enough(other.threading, reduced.threading, loads, @shafts, heddles)
+      }
+
+      sharing.share_evenly(loads, @shafts, heddles)
+    }
+    :by_shaft(counts) => sharing.share_unevenly(loads, counts)
   }
 
   duties = shared else return Fitting { verdict: :too_few_heddles, draft: reduced, fewest_shafts }

@@ -4,6 +4,7 @@
 // group, and each pick splits every group into the ends that rise and those that stay down. The
 // groups that are left at the end are the shafts.
 import ./draft { Draft, Place, Shaft, needs_more_than, no_shaft, same_cloth }
+import ./shortage { refines }
 
 // The ends, grouped by what they've done in the picks so far. Those that haven't risen yet are in
 // the group `no_shaft`. The other groups are numbered from 1, in the order of their first ends.
@@ -113,6 +114,10 @@ pub fn reduce(draft: Draft) -> Draft {
   claim same_cloth(draft, result)
   claim every place in result.threading {
     if place != no_shaft { needs_more_than(draft, place - 1) }
+  }
+
+  claim every other: Draft {
+    if same_cloth(draft, other) { refines(other.threading, result.threading) }
   }
 
   partition = group_ends(draft)

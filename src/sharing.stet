@@ -9,6 +9,7 @@ import ./spreading { Duty, HeddleCount }
 // few of the spare shafts behind as will hold it.
 pub fn share_evenly(loads: [Size], shafts: Int, heddles: HeddleCount) -> List<Duty>? {
   require heddles >= 1, every load in loads { load >= 1 }
+  claim (result is none) == (loads.sum(load => load.ceil_div(heddles)) > shafts)
   claim if result is some(duties) {
     duties.size <= shafts and every duty in duties { duty.heddles == heddles }
   }

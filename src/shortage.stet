@@ -1,0 +1,178 @@
+// Proves that when a loom's shafts all have the same heddles, counting is enough to refuse a draft.
+// Nothing in this module runs.
+//
+// `reduced` is the reduced threading, and `other` is any threading of the same cloth. Each of the
+// other's shafts holds ends from just one reduced shaft. So if its shafts are taken one at a time,
+// each adds at most one to the count of shafts that the ends so far need.
+import ./draft { Place, no_shaft }
+
+// The other threading only shares a shaft, or leaves an end loose, where the reduced one does.
+pub spec fn refines(other: [Place], reduced: [Place]) -> Bool {
+  other.size == reduced.size
+    and (every end in 0..other.size {
+      if other[end] == no_shaft { reduced[end] == no_shaft }
+    })
+    and every a in 0..other.size {
+      every b in 0..other.size {
+        if other[a] == other[b] { reduced[a] == reduced[b] }
+      }
+    }
+}
+
+// Counts the ends of the reduced shaft `source` that the other threading has on shafts up to `top`.
+spec fn placed(other: [Place], reduced: [Place], source: Int, top: Int) -> Int {
+  claim result >= 0
+
+  if other.size == 0 or reduced.size == 0 { return 0 }
+  last = other.size - 1
+  placed(other[..last], reduced[..reduced.size - 1], source, top)
+    + Int(reduced[reduced.size - 1] == source and other[last] <= top)
+}
+
+// Counts the shafts that those ends need, for each of the reduced shafts up to `sources`.
+spec fn needed(other: [Place], reduced: [Place], sources: Int, top: Int, heddles: Int) -> Int {
+  if sources <= 0 or heddles <= 0 { return 0 }
+  needed(other, reduced, sources - 1, top, heddles)
+    + placed(other, reduced, sources, top).ceil_div(heddles)
+}
+
+// Shaft `top` only adds to the ends of `owner`, whose ends it holds.
+proof fn placed_on_next_shaft(other: [Place], reduced: [Place], source: Int, top: Int, owner: Int) {
+  require other.size == reduced.size,
+    every end in 0..other.size {
+      if other[end] == top { reduced[end] == owner }
+    }
+
+  claim placed(other, reduced, source, top)
+    == placed(other, reduced, source, top - 1)
+      + if source == owner { other.count(place => place == top) } else { 0 }
+
+  if other.size > 0 {
+    placed_on_next_shaft(other[..other.size - 1], reduced[..other.size - 1], source, top, owner)
+  }
+}
+
+proof fn needed_on_next_shaft(
+  other: [Place],
+  reduced: [Place],
+  sources: Int,
+  top: Int,
+  heddles: Int,
+  owner: Int,
+) {
+  require other.size == reduced.size,
+    every end in 0..other.size {
+      if other[end] == top { reduced[end] == owner }
+    }
+
+  require heddles >= 1, other.count(place => place == top) <= heddles
+  claim needed(other, reduced, sources, top, heddles)
+    <= needed(other, reduced, sources, top - 1, heddles) + Int(1 <= owner <= sources)
+
+  if sources > 0 {
+    needed_on_next_shaft(other, reduced, sources - 1, top, heddles, owner)
+    placed_on_next_shaft(other, reduced, sources, top, owner)
+    one_more_shaft(
+      placed(other, reduced, sources, top - 1),
+      placed(other, reduced, sources, top),
+      heddles,
+    )
+  }
+}
+
+proof fn one_more_shaft(before: Int, after: Int, heddles: Int) {
+  require heddles >= 1, 0 <= before <= after <= before + heddles
+  claim after.ceil_div(heddles) <= before.ceil_div(heddles) + 1
+}
+
+proof fn placed_on_no_shafts(other: [Place], reduced: [Place], source: Int) {
+  require source >= 1,
+    other.size == reduced.size,
+    every end in 0..other.size {
+      if other[end] == no_shaft { reduced[end] == no_shaft }
+    }
+
+  claim placed(other, reduced, source, 0) == 0
+
+  if other.size > 0 {
+    placed_on_no_shafts(other[..other.size - 1], reduced[..other.size - 1], source)
+  }
+}
+
+proof fn needed_on_no_shafts(other: [Place], reduced: [Place], sources: Int, heddles: Int) {
+  require refines(other, reduced), heddles >= 1
+  claim needed(other, reduced, sources, 0, heddles) == 0
+
+  if sources > 0 {
+    needed_on_no_shafts(other, reduced, sources - 1, heddles)
+    placed_on_no_shafts(other, reduced, sources)
+  }
+}
+
+proof fn needed_at_most_top(
+  other: [Place],
+  reduced: [Place],
+  sources: Int,
+  top: Int,
+  heddles: Int,
+) {
+  require refines(other, reduced), heddles >= 1, top >= 0
+  require every index in 0..top { other.count(place => place == index + 1) <= heddles }
+  claim needed(other, reduced, sources, top, heddles) <= top
+
+  if top == 0 {
+    needed_on_no_shafts(other, reduced, sources, heddles)
+  } else {
+    needed_at_most_top(other, reduced, sources, top - 1, heddles)
+    owner = if other.find(top) is some(end) { reduced[end] } else { no_shaft }
+    needed_on_next_shaft(other, reduced, sources, top, heddles, owner)
+  }
+}
+
+proof fn placed_on_all_shafts(other: [Place], reduced: [Place], source: Int, top: Int) {
+  require other.size == reduced.size, every place in other { place <= top }
+  claim placed(other, reduced, source, top) == reduced.count(place => place == source)
+
+  if other.size > 0 {
+    placed_on_all_shafts(other[..other.size - 1], reduced[..other.size - 1], source, top)
+  }
+}
+
+proof fn needed_on_all_shafts(
+  other: [Place],
+  reduced: [Place],
+  loads: [Size],
+  top: Int,
+  heddles: Int,
+) {
+  require other.size == reduced.size, heddles >= 1, every place in other { place <= top }
+  require every index, load in loads { load == reduced.count(place => place == index + 1) }
+  claim needed(other, reduced, loads.size, top, heddles)
+    == loads.sum(load => load.ceil_div(heddles))
+
+  if loads.size > 0 {
+    needed_on_all_shafts(other, reduced, loads[..loads.size - 1], top, heddles)
+    placed_on_all_shafts(other, reduced, loads.size, top)
+  }
+}
+
+// If any threading of the cloth fits the loom, then so do the reduced shafts, each spread by
+// itself.
+pub proof fn counting_is_enough(
+  other: [Place],
+  reduced: [Place],
+  loads: [Size],
+  shafts: Int,
+  heddles: Int,
+) {
+  require heddles >= 1, shafts >= 0
+  require every index, load in loads { load == reduced.count(place => place == index + 1) }
+  claim if refines(other, reduced)
+      and (every place in other { place <= shafts })
+      and every index in 0..shafts { other.count(place => place == index + 1) <= heddles } {
+    loads.sum(load => load.ceil_div(heddles)) <= shafts
+  } by {
+    needed_at_most_top(other, reduced, loads.size, shafts, heddles)
+    needed_on_all_shafts(other, reduced, loads, shafts, heddles)
+  }
+}
