@@ -36,7 +36,6 @@ fn Partition.split(self, rises: [Bool]) -> Partition {
   for end, group in @groups {
     invariant groups.size == end and numbers[0] == no_shaft
     invariant every done in 0..end { numbers[half_of(@groups[done], rises[done])] == groups[done] }
-    invariant every index, first in first_ends { first < end and groups[first] == index + 1 }
     invariant every at in 1..numbers.size {
       if numbers[at] is some(number) {
         1 <= number <= first_ends.size
@@ -87,6 +86,7 @@ fn group_ends(draft: Draft) -> Partition {
   ends = draft.threading.size
   var partition = Partition { groups: List.filled(ends, no_shaft), first_ends: [] }
   for pick in 0..draft.lifts.size {
+    // This is why refinement works: each split brings the groups up to date with one more pick.
     invariant is_grouped(draft, partition.groups, pick)
 
     partition = partition.split(List.filled_by(ends, end => draft.is_up(end, pick)))

@@ -72,30 +72,6 @@ proof fn needed_on_next_shaft(
   if sources > 0 {
     needed_on_next_shaft(other, reduced, sources - 1, top, heddles, owner)
     placed_on_next_shaft(other, reduced, sources, top, owner)
-    one_more_shaft(
-      placed(other, reduced, sources, top - 1),
-      placed(other, reduced, sources, top),
-      heddles,
-    )
-  }
-}
-
-proof fn one_more_shaft(before: Int, after: Int, heddles: Int) {
-  require heddles >= 1, 0 <= before <= after <= before + heddles
-  claim after.ceil_div(heddles) <= before.ceil_div(heddles) + 1
-}
-
-proof fn placed_on_no_shafts(other: [Place], reduced: [Place], source: Int) {
-  require source >= 1,
-    other.size == reduced.size,
-    every end in 0..other.size {
-      if other[end] == no_shaft { reduced[end] == no_shaft }
-    }
-
-  claim placed(other, reduced, source, 0) == 0
-
-  if other.size > 0 {
-    placed_on_no_shafts(other[..other.size - 1], reduced[..other.size - 1], source)
   }
 }
 
@@ -103,10 +79,7 @@ proof fn needed_on_no_shafts(other: [Place], reduced: [Place], sources: Int, hed
   require refines(other, reduced), heddles >= 1
   claim needed(other, reduced, sources, 0, heddles) == 0
 
-  if sources > 0 {
-    needed_on_no_shafts(other, reduced, sources - 1, heddles)
-    placed_on_no_shafts(other, reduced, sources)
-  }
+  if sources > 0 { needed_on_no_shafts(other, reduced, sources - 1, heddles) }
 }
 
 proof fn needed_at_most_top(
@@ -129,33 +102,6 @@ proof fn needed_at_most_top(
   }
 }
 
-proof fn placed_on_all_shafts(other: [Place], reduced: [Place], source: Int, top: Int) {
-  require other.size == reduced.size, every place in other { place <= top }
-  claim placed(other, reduced, source, top) == reduced.count(place => place == source)
-
-  if other.size > 0 {
-    placed_on_all_shafts(other[..other.size - 1], reduced[..other.size - 1], source, top)
-  }
-}
-
-proof fn needed_on_all_shafts(
-  other: [Place],
-  reduced: [Place],
-  loads: [Size],
-  top: Int,
-  heddles: Int,
-) {
-  require other.size == reduced.size, heddles >= 1, every place in other { place <= top }
-  require every index, load in loads { load == reduced.count(place => place == index + 1) }
-  claim needed(other, reduced, loads.size, top, heddles)
-    == loads.sum(load => load.ceil_div(heddles))
-
-  if loads.size > 0 {
-    needed_on_all_shafts(other, reduced, loads[..loads.size - 1], top, heddles)
-    placed_on_all_shafts(other, reduced, loads.size, top)
-  }
-}
-
 // If any threading of the cloth fits the loom, then so do the reduced shafts, each spread by
 // itself.
 pub proof fn counting_is_enough(
@@ -173,6 +119,5 @@ pub proof fn counting_is_enough(
     loads.sum(load => load.ceil_div(heddles)) <= shafts
   } by {
     needed_at_most_top(other, reduced, loads.size, shafts, heddles)
-    needed_on_all_shafts(other, reduced, loads, shafts, heddles)
   }
 }
