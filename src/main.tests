@@ -46,6 +46,7 @@ test "a draft that doesn't fit is still shown on its fewest shafts" with scenari
     expect result.stdout.starts_with(
       "It won't fit: this cloth needs 2 shafts, however it's threaded.\n"
     )
+    expect result.stdout.contains("Here is the draft for a loom that could weave it.")
     expect result.stdout.contains("threading: - 1 2 1 2")
   })
 }

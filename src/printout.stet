@@ -22,7 +22,13 @@ fn verdict(original: Draft, loom: Loom, fitting: Fitting) -> Text {
       "It won't fit: {fewest} would do, but there are too few heddles, however it's spread."
   }
 
-  "{headline}\nThe original uses {shafts(original.shafts_used())}, and your loom has {loom.shafts}.\n"
+  var text = "{headline}\n"
+  text += "The original uses {shafts(original.shafts_used())}, and your loom has {loom.shafts}.\n"
+  if fitting.verdict is not :fits {
+    text += "Here is the draft for a loom that could weave it.\n"
+  }
+
+  text
 }
 
 fn heddles_needed(draft: Draft) -> Text {
