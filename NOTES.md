@@ -15,3 +15,15 @@
 4. No threading gives me the same cloth on fewer shafts.
 5. The guild's old reduction and the new one reach the same shaft count and the same cloth.
 6. I'm never shown a draft unless the guild's code draws the same cloth from it as from mine.
+
+## Other rules
+- The reduced shafts are numbered in the order that they first appear in the threading.
+- With equal heddles, those numbers stay, and the overflow goes onto the next shafts behind them.
+- With a count for each shaft, the numbers stay if every shaft fits where it is. Otherwise the draft
+  moves onto the shafts with the most heddles, the front ones first in a tie, and may leave gaps.
+- A spread shaft's ends go to its shafts in turn, until one is full.
+- A draft that doesn't fit is still printed, on its fewest shafts and with no spreading.
+- An end on no shaft counts as under the weft in every pick, even if she'd weave it in by hand.
+- The loom's treadles aren't counted, since the result is a lift plan.
+- A draft needs at least one end and one pick. Headings may be in either case.
+- A count of 0 heddles is allowed for one shaft in a list, but not for all shafts at once as `--heddles 0`.
