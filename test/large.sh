@@ -17,6 +17,16 @@ grep -qF 'It fits, on 16 shafts.' reduced
 sed -n '/^Cloth/,$p' reduced > cloth
 test "$(grep -c '█\|·' cloth)" -eq $((34 * 2000 + 1))  # 34 panels, and the heading
 
+# Joined up again, the panels are the cloth that awk weaves from the draft.
+awk '/^ *[0-9]+ / { row[$1] = row[$1] $2 } END { for (p = 1; p in row; p++) print row[p] }' cloth > joined
+awk '$1 == "threading:" { shaft[ends++] = $2 }
+$1 == "liftplan:" {
+  split("", is_up)
+  for (n = split($2, lift, "+"); n > 0; n--) is_up[lift[n]] = 1
+  for (end = 0; end < ends; end++) printf "%s", (shaft[end] in is_up) ? "█" : "·"
+  print ""
+}' draft | cmp - joined
+
 "$PROGRAM" draft --shafts 24 --heddles 130 > even
 grep -qF 'It fits, on 24 shafts: 16 for the cloth, and 8 more' even
 
@@ -24,8 +34,13 @@ grep -qF 'It fits, on 24 shafts: 16 for the cloth, and 8 more' even
 "$PROGRAM" draft --shafts 24 --heddles "$(seq -s, 70 4 162)" > uneven
 grep -qF 'It fits, on 20 shafts' uneven
 
-# The draft that's printed can be read again, and gives the same picture.
 for page in even uneven; do
+  # The table of heddles counts the threading that's printed below it.
+  sed -n '/^Shaft/,/^$/p' "$page" | awk '$2 + 0 > 0 { print $1, $2 }' > table
+  sed -n 's/^threading:\(.*\)#.*/\1/p' "$page" | tr -s ' ' '\n' | grep . | sort -n | uniq -c |
+    awk '{ print $2, $1 }' | cmp - table
+
+  # The draft that's printed can be read again, and gives the same picture.
   grep -E '^(threading|liftplan):' "$page" | "$PROGRAM" --shafts 16 > again
   sed -n '/^Cloth/,$p' again | cmp - cloth
 done
