@@ -63,6 +63,22 @@ fn checked_cloth(original: Draft, rethreaded: Draft) -> Drawdown {
 }
 
 fn run(options: Options) -> u8 {
+  // The page's picture is what the guild's code drew from her draft, and from the new one too.
+  claim before printout.write(hers, _, shown, drawn) {
+    (last read_draft returned given and identical(given, hers))
+      and (any Guild.drawdown(draft) returned rows { identical(draft, hers) and rows == drawn })
+      and any Guild.drawdown(draft) returned rows {
+        identical(draft, shown.draft) and rows == drawn
+      }
+  }
+
+  // That page is all that's printed.
+  claim before io.with_stdout(_) { printout.write returned _ }
+  claim never uses Stdout except [io.with_stdout]
+  claim if succeeds {
+    last printout.write returned text and io.printed() == text.bytes
+  }
+
   loom = options.loom()
   original = read_draft(options.draft)
   fitting = loom.fit(original)

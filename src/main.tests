@@ -151,3 +151,11 @@ test "nothing is printed if the guild's code draws a different cloth"
   expect main() == 3 and Stdout.out == ""
   expect Log.lines.any(line => line.contains("draws a different cloth"))
 }
+
+test "the guild's code is given her draft and the new one"
+    with Env = FakeEnv.new(), Fs, Disk = disk_with_draft(), Stdout, Console = FakeStdout.new() {
+  Env.arguments = ["plain", "--shafts", "8"]
+  expect main() == 0
+  expect Guild.drawdown.calls.map(call => call.args.draft.threading).sorted()
+    == [[0, 1, 2, 1, 2], [0, 1, 2, 3, 4]]
+}

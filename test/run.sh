@@ -32,3 +32,11 @@ expect_text err 'no such file or folder'
 printf 'threading: \377\n' > latin1
 expect_exit 2 latin1 --shafts 8
 expect_text err "isn't UTF-8"
+
+# A printout that can't be written isn't reported as a draft that fits.
+if [ -c /dev/full ]; then
+  code=0
+  "$PROGRAM" "$diamonds" --shafts 8 > /dev/full 2> err || code=$?
+  test "$code" -eq 3
+  expect_text err 'the printout is incomplete'
+fi
