@@ -38,6 +38,7 @@ pub fn Draft.highest_shaft(self) -> Place {
 
 // Returns how many ends are on each shaft, from shaft 1 to the highest.
 pub fn Draft.loads(self) -> List<Size> {
+  claim result.size == @highest_shaft()
   claim every index, load in result { load == @ends_on(index + 1) }
 
   var loads = List.filled(@highest_shaft(), Size(0))
@@ -52,6 +53,12 @@ pub spec fn Draft.ends_on(self, shaft: Int) -> Int { @threading.count(place => p
 
 pub spec fn Draft.fits_on(self, shafts: Int) -> Bool {
   every place in @threading { place <= shafts }
+}
+
+pub spec fn Draft.lifts_within(self, shafts: Int) -> Bool {
+  every lift in @lifts {
+    every shaft in lift { shaft <= shafts }
+  }
 }
 
 // Every crossing is the same, from one selvage to the other.

@@ -32,7 +32,9 @@ spec fn Loom.can_weave(self, draft: Draft) -> Bool {
 
 pub fn Loom.fit(self, original: Draft) -> Fitting {
   claim same_cloth(original, result.draft)
-  claim if result.verdict is :fits { @can_weave(result.draft) }
+  claim if result.verdict is :fits {
+    @can_weave(result.draft) and result.draft.lifts_within(@shafts)
+  }
 
   // She's never refused when some threading would do. For unequal heddles, that's only tested.
   claim if result.verdict is not :fits and @heddles is not :by_shaft(_) {
@@ -46,6 +48,8 @@ pub fn Loom.fit(self, original: Draft) -> Fitting {
     @heddles is not :plenty and result.draft.fits_on(@shafts)
   }
 
+  // Some threading gives the cloth on `fewest_shafts`, and none does on fewer.
+  claim not needs_more_than(original, result.fewest_shafts)
   claim if result.fewest_shafts > 0 { needs_more_than(original, result.fewest_shafts - 1) }
   claim if @heddles is :plenty or result.verdict is not :fits {
     result.draft.fits_on(result.fewest_shafts)

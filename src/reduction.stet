@@ -98,6 +98,7 @@ fn group_ends(draft: Draft) -> Partition {
 // A shaft rises in the picks in which its first end did.
 fn lift_for(draft: Draft, pick: Size, first_ends: [Size]) -> Set<Shaft> {
   require pick < draft.lifts.size, every end in first_ends { end < draft.threading.size }
+  claim every shaft in result { shaft <= first_ends.size }
   claim every index, end in first_ends { result.has(index + 1) == draft.is_up(end, pick) }
 
   var lift = Set<Shaft>()
@@ -114,6 +115,15 @@ pub fn reduce(draft: Draft) -> Draft {
   claim same_cloth(draft, result)
   claim every place in result.threading {
     if place != no_shaft { needs_more_than(draft, place - 1) }
+  }
+
+  // No number is skipped, and the lift plan only raises shafts that have ends.
+  claim every place in result.threading {
+    every shaft in 1..place { result.threading.has(shaft) }
+  }
+
+  claim every lift in result.lifts {
+    every shaft in lift { result.threading.has(shaft) }
   }
 
   claim every other: Draft {

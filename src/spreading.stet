@@ -60,6 +60,7 @@ fn deal_ends(threading: [Place], duties: [Duty]) -> List<Place> {
 }
 
 fn widen_lift(lift: Set<Shaft>, duties: [Duty]) -> Set<Shaft> {
+  claim every shaft in result { shaft <= duties.size }
   claim every index, duty in duties {
     if duty.source != no_shaft { result.has(index + 1) == lift.has(duty.source) }
   }
@@ -76,7 +77,7 @@ fn widen_lift(lift: Set<Shaft>, duties: [Duty]) -> Set<Shaft> {
 // every end a heddle.
 pub fn spread(draft: Draft, duties: [Duty]) -> Draft {
   claim same_cloth(draft, result)
-  claim result.fits_on(duties.size)
+  claim result.fits_on(duties.size) and result.lifts_within(duties.size)
   claim every index, duty in duties { result.ends_on(index + 1) <= duty.heddles }
 
   Draft {
