@@ -25,7 +25,24 @@ pub fn Draft.is_up(self, end: Size, pick: Size) -> Bool {
 
 // Counts the shafts that have an end on them.
 pub fn Draft.shafts_used(self) -> Size {
-  Set.of(@threading.filter(place => place != no_shaft)).size
+  claim every top: Place {
+    if @fits_on(top) { result == shafts_taken(@threading, top) }
+  }
+
+  shafts = Set.of(@threading.filter(place => place != no_shaft))
+  prove every top: Place {
+    if @fits_on(top) { shafts.size == shafts_taken(@threading, top) }
+  } by {
+    keys = shafts.keys().map(shaft => Int(shaft))
+    prove every place in @threading {
+      if place != no_shaft { shafts.has(place) and shafts.keys().has(place) }
+    }
+
+    distinct_shafts_are_taken(keys, @threading, top)
+    taken_shafts_are_listed(keys, @threading, top)
+  }
+
+  shafts.size
 }
 
 // Returns how many shafts a loom needs for the threading as it's numbered.
@@ -51,6 +68,15 @@ pub fn Draft.loads(self) -> List<Size> {
 
 pub spec fn Draft.ends_on(self, shaft: Int) -> Int { @threading.count(place => place == shaft) }
 
+pub spec fn is_taken(threading: [Place], shaft: Int) -> Bool {
+  any place in threading { place == shaft }
+}
+
+// Counts the shafts from 1 to `top` that have an end on them.
+pub spec fn shafts_taken(threading: [Place], top: Int) -> Int {
+  range_list(1, top + 1).count(shaft => is_taken(threading, shaft))
+}
+
 pub spec fn Draft.fits_on(self, shafts: Int) -> Bool {
   every place in @threading { place <= shafts }
 }
@@ -75,4 +101,29 @@ pub spec fn needs_more_than(draft: Draft, shafts: Int) -> Bool {
   every other: Draft {
     if same_cloth(draft, other) { not other.fits_on(shafts) }
   }
+}
+
+// A threading takes at least as many shafts as any list of its shafts that has no repeats.
+pub proof fn distinct_shafts_are_taken(shafts: [Int], threading: [Place], top: Int) {
+  require shafts.all_distinct(shaft => shaft)
+  require every shaft in shafts { 1 <= shaft <= top and is_taken(threading, shaft) }
+  claim shafts.size <= shafts_taken(threading, top)
+
+  range = range_list(1, top + 1)
+  taken = range.filter(shaft => is_taken(threading, shaft))
+  prove every shaft in shafts { range[shaft - 1] == shaft }
+  pigeonhole(shafts, shaft => shaft, taken)
+}
+
+// It takes no more than a list that has them all.
+proof fn taken_shafts_are_listed(shafts: [Int], threading: [Place], top: Int) {
+  require every place in threading {
+    place == no_shaft or any shaft in shafts { shaft == place }
+  }
+
+  claim shafts_taken(threading, top) <= shafts.size
+
+  taken = range_list(1, top + 1).filter(shaft => is_taken(threading, shaft))
+  prove taken.all_distinct(shaft => shaft)
+  pigeonhole(taken, shaft => shaft, shafts)
 }

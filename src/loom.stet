@@ -1,5 +1,5 @@
 // Decides whether a draft fits a weaver's loom, and how.
-import ./draft { Draft, needs_more_than, same_cloth }
+import ./draft { Draft, needs_more_than, same_cloth, shafts_taken }
 import ./reduction
 import ./sharing
 import ./shortage
@@ -43,6 +43,17 @@ pub fn Loom.fit(self, original: Draft) -> Fitting {
     }
   }
 
+  // Nor does any threading that her loom can weave take fewer shafts, spare ones included.
+  claim if result.verdict is :fits and @heddles is not :by_shaft(_) {
+    every other: Draft {
+      if same_cloth(original, other) and @can_weave(other) {
+        result.draft.shafts_used() <= shafts_taken(other.threading, @shafts)
+      }
+    }
+  }
+
+  claim if result.verdict is :fits { result.fewest_shafts <= result.draft.shafts_used() }
+
   claim if result.verdict is :too_few_shafts { needs_more_than(original, @shafts) }
   claim if result.verdict is :too_few_heddles {
     @heddles is not :plenty and result.draft.fits_on(@shafts)
@@ -67,7 +78,7 @@ pub fn Loom.fit(self, original: Draft) -> Fitting {
     :on_each_shaft(heddles) => {
       prove every other: Draft {
         if same_cloth(original, other) and @can_weave(other) {
-          loads.sum(load => load.ceil_div(heddles)) <= @shafts
+          loads.sum(load => load.ceil_div(heddles)) <= shafts_taken(other.threading, @shafts)
         }
       } by {
         shortage.counting_is_enough(other.threading, reduced.threading, loads, @shafts, heddles)

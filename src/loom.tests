@@ -48,6 +48,7 @@ fn expect_best_fit(draft: Draft, loom: Loom) {
   heddles = heddle_list(loom, draft.threading.size)
   fitting = loom.fit(draft)
   expect Guild.drawdown(fitting.draft) == cloth
+  expect fitting.fewest_shafts == Guild.reduce(draft).shafts_used()
 
   if fewest_by_trying(cloth, heddles, []) is some(fewest) {
     expect fitting.verdict == :fits and has_room(heddles, fitting.draft.threading)

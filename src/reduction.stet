@@ -3,7 +3,10 @@
 // Two ends can share a shaft exactly if they rise in the same picks. So all the ends start in one
 // group, and each pick splits every group into the ends that rise and those that stay down. The
 // groups that are left at the end are the shafts.
-import ./draft { Draft, Place, Shaft, needs_more_than, no_shaft, same_cloth }
+import ./draft {
+  Draft, Place, Shaft, distinct_shafts_are_taken, needs_more_than, no_shaft, same_cloth,
+  shafts_taken,
+}
 import ./shortage { refines }
 
 // The ends, grouped by what they've done in the picks so far. Those that haven't risen yet are in
@@ -117,6 +120,15 @@ pub fn reduce(draft: Draft) -> Draft {
     if place != no_shaft { needs_more_than(draft, place - 1) }
   }
 
+  // That's so even if the other threading leaves gaps, and only its shafts with ends are counted.
+  claim every other: Draft {
+    every top: Place {
+      if same_cloth(draft, other) and other.fits_on(top) {
+        result.fits_on(shafts_taken(other.threading, top))
+      }
+    }
+  }
+
   // No number is skipped, and the lift plan only raises shafts that have ends.
   claim every place in result.threading {
     every shaft in 1..place { result.threading.has(shaft) }
@@ -140,6 +152,16 @@ pub fn reduce(draft: Draft) -> Draft {
 proof fn groups_need_shafts(draft: Draft, partition: Partition) {
   require is_grouped(draft, partition.groups, draft.lifts.size)
   claim every shafts in 0..partition.first_ends.size { needs_more_than(draft, shafts) }
+  claim every other: Draft {
+    every top: Place {
+      if same_cloth(draft, other) and other.fits_on(top) {
+        partition.first_ends.size <= shafts_taken(other.threading, top)
+      }
+    }
+  } by {
+    shafts = partition.first_ends.map(end => Int(other.threading[end]))
+    distinct_shafts_are_taken(shafts, other.threading, top)
+  }
 
   prove every shafts in 0..partition.first_ends.size {
     every other: Draft {

@@ -11,7 +11,8 @@ pub fn share_evenly(loads: [Size], shafts: Int, heddles: HeddleCount) -> List<Du
   require heddles >= 1, every load in loads { load >= 1 }
   claim (result is none) == (loads.sum(load => load.ceil_div(heddles)) > shafts)
   claim if result is some(duties) {
-    duties.size <= shafts and every duty in duties { duty.heddles == heddles }
+    duties.size == loads.sum(load => load.ceil_div(heddles))
+      and every duty in duties { duty.heddles == heddles }
   }
 
   if loads.sum(load => load.ceil_div(heddles)) > shafts { return none }

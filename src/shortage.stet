@@ -4,7 +4,7 @@
 // `reduced` is the reduced threading, and `other` is any threading of the same cloth. Each of the
 // other's shafts holds ends from just one reduced shaft. So if its shafts are taken one at a time,
 // each adds at most one to the count of shafts that the ends so far need.
-import ./draft { Place, no_shaft }
+import ./draft { Place, no_shaft, shafts_taken }
 
 // The other threading only shares a shaft, or leaves an end loose, where the reduced one does.
 pub spec fn refines(other: [Place], reduced: [Place]) -> Bool {
@@ -82,7 +82,7 @@ proof fn needed_on_no_shafts(other: [Place], reduced: [Place], sources: Int, hed
   if sources > 0 { needed_on_no_shafts(other, reduced, sources - 1, heddles) }
 }
 
-proof fn needed_at_most_top(
+proof fn needed_at_most_taken(
   other: [Place],
   reduced: [Place],
   sources: Int,
@@ -91,19 +91,19 @@ proof fn needed_at_most_top(
 ) {
   require refines(other, reduced), heddles >= 1, top >= 0
   require every index in 0..top { other.count(place => place == index + 1) <= heddles }
-  claim needed(other, reduced, sources, top, heddles) <= top
+  claim needed(other, reduced, sources, top, heddles) <= shafts_taken(other, top)
 
   if top == 0 {
     needed_on_no_shafts(other, reduced, sources, heddles)
   } else {
-    needed_at_most_top(other, reduced, sources, top - 1, heddles)
+    needed_at_most_taken(other, reduced, sources, top - 1, heddles)
     owner = if other.find(top) is some(end) { reduced[end] } else { no_shaft }
     needed_on_next_shaft(other, reduced, sources, top, heddles, owner)
   }
 }
 
 // If any threading of the cloth fits the loom, then so do the reduced shafts, each spread by
-// itself.
+// itself, and they take no more shafts.
 pub proof fn counting_is_enough(
   other: [Place],
   reduced: [Place],
@@ -116,8 +116,8 @@ pub proof fn counting_is_enough(
   claim if refines(other, reduced)
       and (every place in other { place <= shafts })
       and every index in 0..shafts { other.count(place => place == index + 1) <= heddles } {
-    loads.sum(load => load.ceil_div(heddles)) <= shafts
+    loads.sum(load => load.ceil_div(heddles)) <= shafts_taken(other, shafts)
   } by {
-    needed_at_most_top(other, reduced, loads.size, shafts, heddles)
+    needed_at_most_taken(other, reduced, loads.size, shafts, heddles)
   }
 }

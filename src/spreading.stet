@@ -1,11 +1,13 @@
 // Spreads the ends of crowded shafts over spare ones, which then rise with them.
-import ./draft { Draft, Place, Shaft, no_shaft, same_cloth }
+import ./draft { Draft, Place, Shaft, no_shaft, same_cloth, shafts_taken }
 
 pub type HeddleCount = Int where it >= 0
 
 // What one of the loom's shafts is used for: it takes some of the ends of the reduced draft's
 // shaft `source`. If it's left empty, its source is `no_shaft`.
 pub data Duty { source: Place, heddles: HeddleCount }
+
+pub spec fn shafts_on_duty(duties: [Duty]) -> Int { duties.count(duty => duty.source != no_shaft) }
 
 // An end that was at `source` is now at `place`, which rises in the same picks.
 spec fn stands_for(duties: [Duty], place: Int, source: Int) -> Bool {
@@ -79,9 +81,25 @@ pub fn spread(draft: Draft, duties: [Duty]) -> Draft {
   claim same_cloth(draft, result)
   claim result.fits_on(duties.size) and result.lifts_within(duties.size)
   claim every index, duty in duties { result.ends_on(index + 1) <= duty.heddles }
+  claim every top: Place {
+    shafts_taken(result.threading, top) <= shafts_on_duty(duties)
+  } by {
+    only_duties_are_taken(result.threading, duties, top)
+  }
 
   Draft {
     threading: deal_ends(draft.threading, duties),
     lifts: draft.lifts.map(lift => widen_lift(lift, duties)),
   }
+}
+
+proof fn only_duties_are_taken(threading: [Place], duties: [Duty], top: Int) {
+  require top >= 0,
+    every place in threading {
+      place == no_shaft or place <= duties.size and duties[place - 1].source != no_shaft
+    }
+
+  claim shafts_taken(threading, top) <= shafts_on_duty(duties[..min(top, duties.size)])
+
+  if top > 0 { only_duties_are_taken(threading, duties, top - 1) }
 }
