@@ -1,0 +1,88 @@
+// Searches for a way to give each load enough heddles, from shafts of different sizes. A shaft's
+// *size* is its number of heddles, and shafts are always listed from the largest down.
+import ./draft { Shaft, no_shaft }
+import ./spreading { Duty, HeddleCount }
+
+// The ends on one of the reduced draft's shafts.
+pub data Load { source: Shaft, ends: Size }
+
+// Returns a duty for each of the shafts, or none if they can't hold the loads.
+pub fn find_duties(loads: [Load], sizes: [HeddleCount]) -> List<Duty>? {
+  var search = Search { loads: copy loads, dead_ends: Set() }
+  var free = copy sizes
+  search.place_from(0, edit free)
+}
+
+type Search {
+  loads: List<Load>,
+
+  // For each search that has failed, the load that it began at and the sizes that were free.
+  dead_ends: Set<(Size, List<HeddleCount>)>,
+}
+
+// Gives shafts to this load and all the later ones, and returns a duty for each free shaft. It
+// takes shafts out of `free` as it tries them, and always puts them back.
+fn Search.place_from(edit self, load: Size, edit free: List<HeddleCount>) -> List<Duty>? {
+  if load == @loads.size {
+    return free.map(size => Duty { source: no_shaft, heddles: size })
+  }
+
+  state = (load, copy free)
+  if @dead_ends.has(state) { return none }
+  found = @cover(load, @loads[load].ends, edit free, 0)
+  if found is none { @dead_ends.add(state) }
+  found
+}
+
+// Finds `need` more heddles for a load, and then places the later loads. A load takes its shafts
+// in order, so this only looks at those from `first` on.
+fn Search.cover(
+  edit self,
+  load: Size,
+  need: Int,
+  edit free: List<HeddleCount>,
+  first: Size,
+) -> List<Duty>? {
+  if need <= 0 { return @place_from(load + 1, edit free) }
+  if not could_hold(free, need, @loads[load + 1..]) { return none }
+
+  for shaft in shafts_to_try(free, need, first) {
+    size = free.remove(shaft)
+    found = @cover(load, need - size, edit free, shaft)
+    free.insert(shaft, size)
+
+    var duties = found else continue
+    duties.insert(shaft, Duty { source: @loads[load].source, heddles: size })
+    return duties
+  }
+
+  none
+}
+
+// Of the shafts that would meet the need, only the smallest is worth trying, since whoever got it
+// instead could use the larger one. Of the others, one of each size is enough.
+fn shafts_to_try(free: [HeddleCount], need: Int, first: Size) -> List<Size> {
+  var shafts = List<Size>()
+  for shaft in first..free.size {
+    if shaft > first and free[shaft] == free[shaft - 1] { continue }
+    if free[shaft] >= need { shafts.clear() }
+    shafts.push(shaft)
+  }
+
+  shafts
+}
+
+// A quick test that only refuses what's hopeless. There have to be enough heddles in all, and
+// enough shafts even if every need could take the largest ones.
+fn could_hold(free: [HeddleCount], need: Int, later: [Load]) -> Bool {
+  var totals: List<Int> = [0]
+  for at, size in free { totals.push(totals[at] + size) }
+
+  need + later.sum(load => load.ends) <= totals[free.size]
+    and shafts_to_reach(totals, need) + later.sum(load => shafts_to_reach(totals, load.ends))
+      <= free.size
+}
+
+fn shafts_to_reach(totals: [Int], need: Int) -> Int {
+  totals.partition_point(total => total < need)
+}
