@@ -1,13 +1,22 @@
 // Searches for a way to give each load enough heddles, from shafts of different sizes. A shaft's
 // *size* is its number of heddles, and shafts are always listed from the largest down.
 import ./draft { Shaft, no_shaft }
-import ./spreading { Duty, HeddleCount }
+import ./spreading { Duty, HeddleCount, heddles_for }
 
 // The ends on one of the reduced draft's shafts.
 pub data Load { source: Shaft, ends: Size }
 
+// There's a duty for each of the shafts, and they give every load enough heddles.
+pub spec fn is_solution(duties: [Duty], loads: [Load], sizes: [HeddleCount]) -> Bool {
+  duties.size == sizes.size
+    and (every at, duty in duties { duty.heddles == sizes[at] })
+    and every load in loads { load.ends <= heddles_for(duties, load.source) }
+}
+
 // Returns a duty for each of the shafts, or none if they can't hold the loads.
 pub fn find_duties(loads: [Load], sizes: [HeddleCount]) -> List<Duty>? {
+  claim if result is some(duties) { is_solution(duties, loads, sizes) }
+
   var search = Search { loads: copy loads, dead_ends: Set() }
   var free = copy sizes
   search.place_from(0, edit free)
@@ -23,6 +32,10 @@ type Search {
 // Gives shafts to this load and all the later ones, and returns a duty for each free shaft. It
 // takes shafts out of `free` as it tries them, and always puts them back.
 fn Search.place_from(edit self, load: Size, edit free: List<HeddleCount>) -> List<Duty>? {
+  require load <= @loads.size
+  claim @loads == old @loads and free == old free
+  claim if result is some(duties) { is_solution(duties, @loads[load..], free) }
+
   if load == @loads.size {
     return free.map(size => Duty { source: no_shaft, heddles: size })
   }
@@ -43,10 +56,19 @@ fn Search.cover(
   edit free: List<HeddleCount>,
   first: Size,
 ) -> List<Duty>? {
+  require load < @loads.size, first <= free.size
+  claim @loads == old @loads and free == old free
+  claim if result is some(duties) {
+    is_solution(duties, @loads[load + 1..], free)
+      and need <= heddles_for(duties, @loads[load].source)
+  }
+
   if need <= 0 { return @place_from(load + 1, edit free) }
   if not could_hold(free, need, @loads[load + 1..]) { return none }
 
   for shaft in shafts_to_try(free, need, first) {
+    invariant @loads == old @loads and free == old free
+
     size = free.remove(shaft)
     found = @cover(load, need - size, edit free, shaft)
     free.insert(shaft, size)
@@ -62,6 +84,8 @@ fn Search.cover(
 // Of the shafts that would meet the need, only the smallest is worth trying, since whoever got it
 // instead could use the larger one. Of the others, one of each size is enough.
 fn shafts_to_try(free: [HeddleCount], need: Int, first: Size) -> List<Size> {
+  claim every shaft in result { first <= shaft < free.size }
+
   var shafts = List<Size>()
   for shaft in first..free.size {
     if shaft > first and free[shaft] == free[shaft - 1] { continue }

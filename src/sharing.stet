@@ -2,14 +2,20 @@
 // the number of ends on one of the draft's shafts, none of which is empty.
 //
 // Both ways of sharing use as few shafts as they can, and return none only if there's no way.
-import ./draft { no_shaft }
+import ./draft { Shaft, no_shaft }
 import ./search { Load }
-import ./spreading { Duty, HeddleCount }
+import ./spreading { Duty, HeddleCount, heddles_for }
+
+// The duties give every load a heddle for each of its ends.
+pub spec fn holds_loads(duties: [Duty], loads: [Size]) -> Bool {
+  every index, load in loads { load <= heddles_for(duties, index + 1) }
+}
 
 // When all shafts have the same heddles, each one stays where it is, and its overflow goes onto as
 // few of the spare shafts behind as will hold it.
 pub fn share_evenly(loads: [Size], shafts: Int, heddles: HeddleCount) -> List<Duty>? {
   require heddles >= 1, every load in loads { load >= 1 }
+  claim if result is some(duties) { holds_loads(duties, loads) }
   claim (result is none) == (loads.sum(load => load.ceil_div(heddles)) > shafts)
   claim if result is some(duties) {
     duties.size == loads.sum(load => load.ceil_div(heddles))
@@ -22,6 +28,8 @@ pub fn share_evenly(loads: [Size], shafts: Int, heddles: HeddleCount) -> List<Du
   for index, load in loads {
     invariant duties.size == loads.size - index + loads[..index].sum(done => done.ceil_div(heddles))
     invariant every duty in duties { duty.heddles == heddles }
+    invariant holds_loads(duties, loads[..index])
+    invariant every at in 0..loads.size { heddles <= heddles_for(duties, at + 1) }
 
     duties.grow_by(load.ceil_div(heddles) - 1, Duty { source: index + 1, heddles })
   }
@@ -33,6 +41,7 @@ pub fn share_evenly(loads: [Size], shafts: Int, heddles: HeddleCount) -> List<Du
 // So it's a complete search, which only leaves out choices that can't do better than one it tries.
 pub fn share_unevenly(loads: [Size], heddles: [HeddleCount]) -> List<Duty>? {
   require every load in loads { load >= 1 }
+  claim if result is some(duties) { holds_loads(duties, loads) }
   claim if result is some(duties) {
     duties.size <= heddles.size and every at, duty in duties { duty.heddles == heddles[at] }
   }
@@ -63,8 +72,23 @@ pub fn share_unevenly(loads: [Size], heddles: [HeddleCount]) -> List<Duty>? {
 
 // Takes duties that are listed in `shaft_order`, and puts each on its shaft of the loom.
 fn in_loom_order(ranked: [Duty], shaft_order: [Size], heddles: [HeddleCount]) -> List<Duty> {
+  proved require is_ordering(shaft_order, heddles.size), ranked.size <= heddles.size
+  proved require every rank, duty in ranked { duty.heddles <= heddles[shaft_order[rank]] }
+  claim result.size == heddles.size and every at, duty in result { duty.heddles == heddles[at] }
+  claim every source: Shaft { heddles_for(ranked, source) <= heddles_for(result, source) }
+
   var duties = heddles.map(count => Duty { source: no_shaft, heddles: count })
-  for rank, duty in ranked { duties[shaft_order[rank]].source = duty.source }
+  for rank, duty in ranked {
+    invariant duties.size == heddles.size
+      and every at, each in duties { each.heddles == heddles[at] }
+    invariant every later in rank..heddles.size { duties[shaft_order[later]].source == no_shaft }
+    invariant every source: Shaft {
+      heddles_for(ranked[..rank], source) <= heddles_for(duties, source)
+    }
+
+    duties[shaft_order[rank]].source = duty.source
+  }
+
   duties
 }
 
@@ -76,8 +100,20 @@ fn fits_in_order(loads: [Size], heddles: [HeddleCount]) -> Bool {
   true
 }
 
+// The list has each index below `size` just once.
+spec fn is_ordering(order: [Size], size: Int) -> Bool {
+  order.size == size
+    and (every at in order { at < size })
+    and (every at in 0..size {
+      any listed in order { listed == at }
+    })
+    and order.all_distinct(at => at)
+}
+
 // Returns the indexes in order of size. Equal sizes keep their order, which favors the front
 // shafts.
 fn largest_first(sizes: [Int]) -> List<Size> {
+  claim is_ordering(result, sizes.size)
+
   List.filled_by(sizes.size, at => Size(at)).sorted_by(at => -sizes[at])
 }

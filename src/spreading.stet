@@ -9,6 +9,19 @@ pub data Duty { source: Place, heddles: HeddleCount }
 
 pub spec fn shafts_on_duty(duties: [Duty]) -> Int { duties.count(duty => duty.source != no_shaft) }
 
+// Counts the heddles on all the shafts that stand for `source`.
+pub spec fn heddles_for(duties: [Duty], source: Int) -> Int {
+  claim result >= 0
+
+  duties.sum(duty => if duty.source == source { duty.heddles } else { 0 })
+}
+
+spec fn holds_every_end(duties: [Duty], threading: [Place]) -> Bool {
+  every source in threading {
+    source == no_shaft or threading.count(place => place == source) <= heddles_for(duties, source)
+  }
+}
+
 // An end that was at `source` is now at `place`, which rises in the same picks.
 spec fn stands_for(duties: [Duty], place: Int, source: Int) -> Bool {
   if place == no_shaft {
@@ -21,6 +34,7 @@ spec fn stands_for(duties: [Duty], place: Int, source: Int) -> Bool {
 // Deals each shaft's ends out in turn to the loom's shafts that stand for it, so that each of those
 // is threaded across the warp and not bunched on one side. A shaft drops out when it's full.
 fn deal_ends(threading: [Place], duties: [Duty]) -> List<Place> {
+  proved require holds_every_end(duties, threading)
   claim result.size == threading.size
   claim every end, source in threading { stands_for(duties, result[end], source) }
   claim every index, duty in duties { result.count(place => place == index + 1) <= duty.heddles }
@@ -78,6 +92,7 @@ fn widen_lift(lift: Set<Shaft>, duties: [Duty]) -> Set<Shaft> {
 // Moves a draft onto the loom's shafts, whose duties are listed from shaft 1. They have to give
 // every end a heddle.
 pub fn spread(draft: Draft, duties: [Duty]) -> Draft {
+  proved require holds_every_end(duties, draft.threading)
   claim same_cloth(draft, result)
   claim result.fits_on(duties.size) and result.lifts_within(duties.size)
   claim every index, duty in duties { result.ends_on(index + 1) <= duty.heddles }
