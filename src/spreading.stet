@@ -35,6 +35,7 @@ spec fn stands_for(duties: [Duty], place: Int, source: Int) -> Bool {
 // is threaded across the warp and not bunched on one side. A shaft drops out when it's full.
 fn deal_ends(threading: [Place], duties: [Duty]) -> List<Place> {
   proved require holds_every_end(duties, threading)
+  claim never panics
   claim result.size == threading.size
   claim every end, source in threading { stands_for(duties, result[end], source) }
   claim every index, duty in duties { result.count(place => place == index + 1) <= duty.heddles }
@@ -42,22 +43,34 @@ fn deal_ends(threading: [Place], duties: [Duty]) -> List<Place> {
   var turns = Map<Place, Deque<Size>>()
   for index, duty in duties {
     invariant every key, queue in turns {
-      every waiting in queue { waiting < duties.size and duties[waiting].source == key }
+      every waiting in queue { waiting < index and duties[waiting].source == key }
+    }
+
+    invariant every at, each in duties {
+      turns_for(turns, each.source, at) == Int(at < index and each.heddles > 0)
     }
 
     if duty.heddles > 0 { turns.get_or_insert(duty.source, Deque()).push_back(index) }
   }
 
-  var dealt = List<Place>(), free: List<HeddleCount> = duties.map(duty => duty.heddles)
+  // Each duty here has just the heddles that are still empty.
+  var dealt = List<Place>(), free = copy duties
   for end, source in threading {
     invariant dealt.size == end and free.size == duties.size
     invariant every done in 0..end { stands_for(duties, dealt[done], threading[done]) }
     invariant every at, duty in duties {
-      dealt.count(place => place == at + 1) + free[at] == duty.heddles
+      free[at].source == duty.source
+        and dealt.count(place => place == at + 1) + free[at].heddles == duty.heddles
     }
 
     invariant every key, queue in turns {
       every waiting in queue { waiting < duties.size and duties[waiting].source == key }
+    }
+
+    // A shaft waits for its turn until it's full, and there's room for the ends that are left.
+    invariant every at, duty in free { turns_for(turns, duty.source, at) == Int(duty.heddles > 0) }
+    invariant every shaft: Shaft {
+      threading[end..].count(place => place == shaft) <= heddles_for(free, shaft)
     }
 
     if source == no_shaft {
@@ -65,14 +78,22 @@ fn deal_ends(threading: [Place], duties: [Duty]) -> List<Place> {
       continue
     }
 
+    prove heddles_for(free, source) > 0
+    prove any duty in free { duty.source == source and duty.heddles > 0 }
     edit turn = turns.get(source) else panic("every shaft has a place on the loom")
     index = turn.pop_front() else panic("the duties give every shaft enough heddles")
     dealt.push(index + 1)
-    free[index] -= 1
-    if free[index] > 0 { turn.push_back(index) }
+    free[index].heddles -= 1
+    if free[index].heddles > 0 { turn.push_back(index) }
   }
 
   dealt
+}
+
+// Counts how often the duty at `index` is in the queue for `source`.
+spec fn turns_for(turns: Map<Place, Deque<Size>>, source: Place, index: Int) -> Int {
+  queue = turns.get(source) else return 0
+  queue.count(waiting => waiting == index)
 }
 
 fn widen_lift(lift: Set<Shaft>, duties: [Duty]) -> Set<Shaft> {
@@ -93,6 +114,7 @@ fn widen_lift(lift: Set<Shaft>, duties: [Duty]) -> Set<Shaft> {
 // every end a heddle.
 pub fn spread(draft: Draft, duties: [Duty]) -> Draft {
   proved require holds_every_end(duties, draft.threading)
+  claim never panics
   claim same_cloth(draft, result)
   claim result.fits_on(duties.size) and result.lifts_within(duties.size)
   claim every index, duty in duties { result.ends_on(index + 1) <= duty.heddles }
