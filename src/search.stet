@@ -3,6 +3,8 @@
 import ./draft { Shaft, no_shaft }
 import ./spreading { Duty, HeddleCount, heddles_for }
 
+part pruning
+
 // The ends on one of the reduced draft's shafts.
 pub data Load { source: Shaft, ends: Size }
 
@@ -13,9 +15,20 @@ pub spec fn is_solution(duties: [Duty], loads: [Load], sizes: [HeddleCount]) -> 
     and every load in loads { load.ends <= heddles_for(duties, load.source) }
 }
 
+pub spec fn is_descending(sizes: [HeddleCount]) -> Bool {
+  every b in 0..sizes.size {
+    every a in 0..b { sizes[a] >= sizes[b] }
+  }
+}
+
+// A search that tried every choice would find a way.
+pub spec fn can_place(loads: [Load], sizes: [HeddleCount]) -> Bool { can_cover(0, loads, sizes, 0) }
+
 // Returns a duty for each of the shafts, or none if they can't hold the loads.
 pub fn find_duties(loads: [Load], sizes: [HeddleCount]) -> List<Duty>? {
+  proved require is_descending(sizes)
   claim if result is some(duties) { is_solution(duties, loads, sizes) }
+  claim if result is none { not can_place(loads, sizes) }
 
   var search = Search { loads: copy loads, dead_ends: Set() }
   var free = copy sizes
@@ -28,13 +41,18 @@ type Search {
   // For each search that has failed, the load that it began at and the sizes that were free.
   dead_ends: Set<(Size, List<HeddleCount>)>,
 }
+  claim every state in @dead_ends {
+    state.0 <= @loads.size and not can_place(@loads[state.0..], state.1)
+  }
 
 // Gives shafts to this load and all the later ones, and returns a duty for each free shaft. It
 // takes shafts out of `free` as it tries them, and always puts them back.
 fn Search.place_from(edit self, load: Size, edit free: List<HeddleCount>) -> List<Duty>? {
   require load <= @loads.size
+  proved require is_descending(free)
   claim @loads == old @loads and free == old free
   claim if result is some(duties) { is_solution(duties, @loads[load..], free) }
+  claim if result is none { not can_place(@loads[load..], free) }
 
   if load == @loads.size {
     return free.map(size => Duty { source: no_shaft, heddles: size })
@@ -57,17 +75,24 @@ fn Search.cover(
   first: Size,
 ) -> List<Duty>? {
   require load < @loads.size, first <= free.size
+  proved require is_descending(free)
   claim @loads == old @loads and free == old free
   claim if result is some(duties) {
     is_solution(duties, @loads[load + 1..], free)
       and need <= heddles_for(duties, @loads[load].source)
   }
 
+  claim if result is none { not can_cover(need, @loads[load + 1..], free, first) }
+
   if need <= 0 { return @place_from(load + 1, edit free) }
   if not could_hold(free, need, @loads[load + 1..]) { return none }
 
-  for shaft in shafts_to_try(free, need, first) {
+  choices = shafts_to_try(free, need, first)
+  for tried, shaft in choices {
     invariant @loads == old @loads and free == old free
+    invariant every failed in choices[..tried] {
+      not can_begin(need, @loads[load + 1..], free, failed)
+    }
 
     size = free.remove(shaft)
     found = @cover(load, need - size, edit free, shaft)
@@ -84,12 +109,44 @@ fn Search.cover(
 // Of the shafts that would meet the need, only the smallest is worth trying, since whoever got it
 // instead could use the larger one. Of the others, one of each size is enough.
 fn shafts_to_try(free: [HeddleCount], need: Int, first: Size) -> List<Size> {
+  proved require is_descending(free), need > 0
   claim every shaft in result { first <= shaft < free.size }
+  claim every later: List<Load> {
+    if every shaft in result { not can_begin(need, later, free, shaft) } {
+      not can_cover(need, later, free, first)
+    }
+  }
 
   var shafts = List<Size>()
   for shaft in first..free.size {
-    if shaft > first and free[shaft] == free[shaft - 1] { continue }
-    if free[shaft] >= need { shafts.clear() }
+    invariant every later: List<Load> {
+      if every kept in shafts { not can_begin(need, later, free, kept) } {
+        every passed in first..shaft { not can_begin(need, later, free, passed) }
+      }
+    }
+
+    if shaft > first and free[shaft] == free[shaft - 1] {
+      prove every later: List<Load> {
+        if can_begin(need, later, free, shaft) { can_begin(need, later, free, shaft - 1) }
+      } by {
+        first_of_a_size_will_do(need, later, free, shaft)
+      }
+
+      continue
+    }
+
+    if free[shaft] >= need {
+      prove every later: List<Load> {
+        every passed in first..shaft {
+          if can_begin(need, later, free, passed) { can_begin(need, later, free, shaft) }
+        }
+      } by {
+        smaller_will_do(need, later, free, passed, shaft)
+      }
+
+      shafts.clear()
+    }
+
     shafts.push(shaft)
   }
 
@@ -99,9 +156,33 @@ fn shafts_to_try(free: [HeddleCount], need: Int, first: Size) -> List<Size> {
 // A quick test that only refuses what's hopeless. There have to be enough heddles in all, and
 // enough shafts even if every need could take the largest ones.
 fn could_hold(free: [HeddleCount], need: Int, later: [Load]) -> Bool {
-  var totals: List<Int> = [0]
-  for at, size in free { totals.push(totals[at] + size) }
+  proved require is_descending(free)
+  claim every first: Size {
+    if can_cover(need, later, free, first) { result }
+  } by {
+    heddles_add_up(need, later, free, first)
+    shafts_add_up(need, later, free, first, free, 0, need)
+  }
 
+  var totals: List<Int> = [0]
+  for at, size in free {
+    invariant totals.size == at + 1
+      and every count, total in totals { total == free[..count].sum() }
+
+    totals.push(totals[at] + size)
+  }
+
+  prove every wanted: Int {
+    shafts_to_reach(totals, wanted) <= shafts_needed(free, 0, wanted)
+  } by {
+    too_few_to_reach(free, 0, max(shafts_to_reach(totals, wanted) - 1, 0), wanted)
+  }
+
+  proof sum_le(
+    later,
+    load => shafts_to_reach(totals, load.ends),
+    load => shafts_needed(free, 0, load.ends),
+  )
   need + later.sum(load => load.ends) <= totals[free.size]
     and shafts_to_reach(totals, need) + later.sum(load => shafts_to_reach(totals, load.ends))
       <= free.size

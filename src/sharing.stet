@@ -114,6 +114,9 @@ spec fn is_ordering(order: [Size], size: Int) -> Bool {
 // shafts.
 fn largest_first(sizes: [Int]) -> List<Size> {
   claim is_ordering(result, sizes.size)
+  claim every b in 0..result.size {
+    every a in 0..b { sizes[result[a]] >= sizes[result[b]] }
+  }
 
   List.filled_by(sizes.size, at => Size(at)).sorted_by(at => -sizes[at])
 }

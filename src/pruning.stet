@@ -1,0 +1,161 @@
+// Proves that the search's shortcuts lose nothing. Nothing in this file runs.
+part of search
+
+// The search with no shortcuts: it's true if any choice of shafts from `first` on meets the need,
+// and leaves enough for the later loads.
+spec fn can_cover(need: Int, later: [Load], free: [HeddleCount], first: Int) -> Bool {
+  decreases later.size + free.size
+
+  if need <= 0 {
+    return later.size == 0 or can_cover(later[0].ends, later[1..], free, 0)
+  }
+
+  any at in 0..free.size {
+    first <= at and can_cover(need - free[at], later, free.without(at), at)
+  }
+}
+
+// The need can be met by a choice that begins with the shaft `at`.
+spec fn can_begin(need: Int, later: [Load], free: [HeddleCount], at: Int) -> Bool {
+  0 <= at < free.size and can_cover(need - free[at], later, free.without(at), at)
+}
+
+// Rank by rank, the shafts in `smaller` have no more heddles than those in `larger`.
+spec fn is_no_larger(smaller: [HeddleCount], larger: [HeddleCount]) -> Bool {
+  smaller.size <= larger.size and every at, size in smaller { size <= larger[at] }
+}
+
+// What can be done with some shafts can be done with larger ones, for a smaller need, and with more
+// of them to choose from.
+proof fn larger_is_no_worse(
+  need: Int,
+  later: [Load],
+  free: [HeddleCount],
+  first: Int,
+  less: Int,
+  larger: [HeddleCount],
+  earlier: Int,
+) {
+  require is_descending(larger), is_no_larger(free, larger), less <= need, earlier <= first
+  claim if can_cover(need, later, free, first) { can_cover(less, later, larger, earlier) }
+  decreases later.size + free.size
+
+  if need <= 0 {
+    if later.size > 0 {
+      larger_is_no_worse(later[0].ends, later[1..], free, 0, later[0].ends, larger, 0)
+    }
+  } else {
+    prove every at in 0..free.size {
+      if first <= at and can_begin(need, later, free, at) {
+        can_cover(less, later, larger, earlier)
+      }
+    } by {
+      (rest, left) = (need - free[at], free.without(at))
+      if less <= 0 {
+        larger_is_no_worse(rest, later, left, at, min(rest, less), larger, 0)
+      } else {
+        larger_is_no_worse(rest, later, left, at, less - larger[at], larger.without(at), at)
+      }
+    }
+  }
+}
+
+// Of two shafts of one size, the first will do whenever the second would.
+proof fn first_of_a_size_will_do(need: Int, later: [Load], free: [HeddleCount], at: Int) {
+  require is_descending(free), 1 <= at < free.size, free[at - 1] == free[at]
+  claim if can_begin(need, later, free, at) { can_begin(need, later, free, at - 1) }
+
+  rest = need - free[at]
+  larger_is_no_worse(rest, later, free.without(at), at, rest, free.without(at - 1), at - 1)
+}
+
+// If a shaft meets the need by itself, it will do whenever a larger one would.
+proof fn smaller_will_do(need: Int, later: [Load], free: [HeddleCount], larger: Int, at: Int) {
+  require is_descending(free), 0 <= larger <= at < free.size, need <= free[at]
+  claim if can_begin(need, later, free, larger) { can_begin(need, later, free, at) }
+
+  larger_is_no_worse(0, later, free.without(larger), 0, 0, free.without(at), 0)
+}
+
+proof fn heddles_add_up(need: Int, later: [Load], free: [HeddleCount], first: Int) {
+  claim if can_cover(need, later, free, first) {
+    max(need, 0) + later.sum(load => load.ends) <= free.sum()
+  }
+
+  decreases later.size + free.size
+
+  if need <= 0 {
+    if later.size > 0 { heddles_add_up(later[0].ends, later[1..], free, 0) }
+  } else {
+    prove every at in 0..free.size {
+      if can_begin(need, later, free, at) { need + later.sum(load => load.ends) <= free.sum() }
+    } by {
+      heddles_add_up(need - free[at], later, free.without(at), at)
+    }
+  }
+}
+
+// Counts the shafts that meet a need, if they're taken in order and begin at `from`. It's one more
+// than there are if they run out.
+spec fn shafts_needed(sizes: [HeddleCount], from: Int, need: Int) -> Int {
+  claim result >= 0
+  decreases sizes.size - from
+
+  if need <= 0 { return 0 }
+  if not (0 <= from < sizes.size) { return 1 }
+  1 + shafts_needed(sizes, from + 1, need - sizes[from])
+}
+
+proof fn too_few_to_reach(sizes: [HeddleCount], from: Int, to: Int, need: Int) {
+  require 0 <= from <= to <= sizes.size
+  claim if sizes[from..to].sum() < need { shafts_needed(sizes, from, need) > to - from }
+  decreases to - from
+
+  if from < to { too_few_to_reach(sizes, from + 1, to, need - sizes[from]) }
+}
+
+// No load takes fewer shafts than it would with its pick of `best`, the shafts that were free at
+// the start. The present load has taken `taken` already, so its next is no larger than
+// `best[taken]`.
+proof fn shafts_add_up(
+  need: Int,
+  later: [Load],
+  free: [HeddleCount],
+  first: Int,
+  best: [HeddleCount],
+  taken: Int,
+  less: Int,
+) {
+  require is_descending(best), is_no_larger(free, best), less <= need
+  require 0 <= taken <= best.size - free.size
+  require every at, size in free { at < first or size <= best[at + taken] }
+  claim if can_cover(need, later, free, first) {
+    shafts_needed(best, taken, less) + later.sum(load => shafts_needed(best, 0, load.ends))
+      <= free.size
+  }
+
+  decreases later.size + free.size
+
+  if need <= 0 {
+    if later.size > 0 {
+      shafts_add_up(later[0].ends, later[1..], free, 0, best, 0, later[0].ends)
+    }
+  } else {
+    prove every at in 0..free.size {
+      if first <= at and can_begin(need, later, free, at) {
+        shafts_needed(best, taken, less) + later.sum(load => shafts_needed(best, 0, load.ends))
+          <= free.size
+      }
+    } by {
+      shafts_add_up(
+        need - free[at],
+        later,
+        free.without(at),
+        at,
+        best,
+        taken + 1,
+        less - best[taken],
+      )
+    }
+  }
+}
