@@ -159,3 +159,54 @@ proof fn shafts_add_up(
     }
   }
 }
+
+// The search with no shortcuts finds every solution. The shafts that `duties` has may be counted as
+// having `cap` heddles if they have more, as long as no load is larger than that.
+proof fn solution_is_reached(
+  source: Int,
+  need: Int,
+  later: [Load],
+  duties: [Duty],
+  free: [HeddleCount],
+  first: Int,
+  cap: Int,
+) {
+  require duties.size <= free.size, every at, duty in duties { min(duty.heddles, cap) <= free[at] }
+  require 0 <= first <= duties.size, need <= min(heddles_for(duties[first..], source), cap)
+  require later.all_distinct(load => load.source)
+  require every load in later {
+    load.source != source and load.ends <= min(heddles_for(duties, load.source), cap)
+  }
+
+  claim can_cover(need, later, free, first)
+  decreases (later.size, duties.size - first)
+
+  if need <= 0 {
+    if later.size > 0 {
+      solution_is_reached(later[0].source, later[0].ends, later[1..], duties, free, 0, cap)
+    }
+  } else if duties[first].source == source {
+    prove duties.without(first)[first..] == duties[first + 1..]
+    solution_is_reached(
+      source,
+      need - free[first],
+      later,
+      duties.without(first),
+      free.without(first),
+      first,
+      cap,
+    )
+  } else {
+    solution_is_reached(source, need, later, duties, free, first + 1, cap)
+  }
+}
+
+pub proof fn solution_can_be_placed(duties: [Duty], loads: [Load], sizes: [HeddleCount], cap: Int) {
+  require duties.size <= sizes.size,
+    every at, duty in duties { min(duty.heddles, cap) <= sizes[at] }
+  require cap >= 0, loads.all_distinct(load => load.source)
+  require every load in loads { load.ends <= min(heddles_for(duties, load.source), cap) }
+  claim can_place(loads, sizes)
+
+  solution_is_reached(no_shaft, 0, loads, duties, sizes, 0, cap)
+}

@@ -3,12 +3,21 @@
 //
 // Both ways of sharing use as few shafts as they can, and return none only if there's no way.
 import ./draft { Shaft, no_shaft }
-import ./search { Load }
-import ./spreading { Duty, HeddleCount, heddles_for }
+import ./search { Load, can_place }
+import ./spreading { Duty, HeddleCount, heddles_for, shafts_on_duty }
+
+part ranking
 
 // The duties give every load a heddle for each of its ends.
 pub spec fn holds_loads(duties: [Duty], loads: [Size]) -> Bool {
   every index, load in loads { load <= heddles_for(duties, index + 1) }
+}
+
+// The duties are a way to hold the loads on a loom with these heddles.
+pub spec fn is_sharing(duties: [Duty], loads: [Size], heddles: [HeddleCount]) -> Bool {
+  duties.size <= heddles.size
+    and (every at, duty in duties { duty.heddles == heddles[at] })
+    and holds_loads(duties, loads)
 }
 
 // When all shafts have the same heddles, each one stays where it is, and its overflow goes onto as
@@ -41,9 +50,19 @@ pub fn share_evenly(loads: [Size], shafts: Int, heddles: HeddleCount) -> List<Du
 // So it's a complete search, which only leaves out choices that can't do better than one it tries.
 pub fn share_unevenly(loads: [Size], heddles: [HeddleCount]) -> List<Duty>? {
   require every load in loads { load >= 1 }
-  claim if result is some(duties) { holds_loads(duties, loads) }
-  claim if result is some(duties) {
-    duties.size <= heddles.size and every at, duty in duties { duty.heddles == heddles[at] }
+  claim if result is some(duties) { is_sharing(duties, loads, heddles) }
+
+  // If there's any way to share, it finds one, and on no more shafts.
+  claim every other: List<Duty> {
+    if other.size == heddles.size and is_sharing(other, loads, heddles) {
+      result is some(duties) and shafts_on_duty(duties) <= shafts_on_duty(other)
+    }
+  }
+
+  prove every other: List<Duty> {
+    if holds_loads(other, loads) { loads.size <= shafts_on_duty(other) }
+  } by {
+    each_load_takes_a_shaft(other, loads)
   }
 
   // Nothing moves unless it has to.
@@ -61,7 +80,25 @@ pub fn share_unevenly(loads: [Size], heddles: [HeddleCount]) -> List<Duty>? {
   sizes: List<HeddleCount> = shaft_order.map(at => min(heddles[at], ends))
 
   // If some number of shafts will do, then that many of the largest will.
+  prove every other: List<Duty> {
+    if other.size == heddles.size and is_sharing(other, loads, heddles) {
+      can_place(queue, sizes[..shafts_on_duty(other)])
+    }
+  } by {
+    prove every load in loads { load <= ends }
+    ranked = shaft_order.map(at => other[at])
+    reordering_keeps_totals(other, shaft_order)
+    idle_shafts_add_nothing(ranked)
+    search.solution_can_be_placed(on_duty(ranked), queue, sizes[..shafts_on_duty(other)], ends)
+  }
+
   for count in loads.size..=heddles.size {
+    invariant every other: List<Duty> {
+      if other.size == heddles.size and is_sharing(other, loads, heddles) {
+        count <= shafts_on_duty(other)
+      }
+    }
+
     if search.find_duties(queue, sizes[..count]) is some(ranked) {
       return in_loom_order(ranked, shaft_order, heddles)
     }
@@ -76,11 +113,13 @@ fn in_loom_order(ranked: [Duty], shaft_order: [Size], heddles: [HeddleCount]) ->
   proved require every rank, duty in ranked { duty.heddles <= heddles[shaft_order[rank]] }
   claim result.size == heddles.size and every at, duty in result { duty.heddles == heddles[at] }
   claim every source: Shaft { heddles_for(ranked, source) <= heddles_for(result, source) }
+  claim shafts_on_duty(result) <= ranked.size
 
   var duties = heddles.map(count => Duty { source: no_shaft, heddles: count })
   for rank, duty in ranked {
     invariant duties.size == heddles.size
       and every at, each in duties { each.heddles == heddles[at] }
+    invariant shafts_on_duty(duties) <= rank
     invariant every later in rank..heddles.size { duties[shaft_order[later]].source == no_shaft }
     invariant every source: Shaft {
       heddles_for(ranked[..rank], source) <= heddles_for(duties, source)
@@ -103,6 +142,7 @@ fn fits_in_order(loads: [Size], heddles: [HeddleCount]) -> Bool {
 // The list has each index below `size` just once.
 spec fn is_ordering(order: [Size], size: Int) -> Bool {
   order.size == size
+    and is_permutation(order.map(at => Int(at)), range_list(0, size))
     and (every at in order { at < size })
     and (every at in 0..size {
       any listed in order { listed == at }
