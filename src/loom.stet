@@ -2,8 +2,8 @@
 import ./draft { Draft, needs_more_than, same_cloth, shafts_taken }
 import ./reduction
 import ./sharing
-import ./shortage
-import ./spreading { HeddleCount }
+import ./shortage { duties_of }
+import ./spreading { HeddleCount, shafts_on_duty }
 
 pub type Count = Int where it >= 1, "has to be 1 or more"
 
@@ -36,15 +36,15 @@ pub fn Loom.fit(self, original: Draft) -> Fitting {
     @can_weave(result.draft) and result.draft.lifts_within(@shafts)
   }
 
-  // She's never refused when some threading would do. For unequal heddles, that's only tested.
-  claim if result.verdict is not :fits and @heddles is not :by_shaft(_) {
+  // She's never refused when some threading would do.
+  claim if result.verdict is not :fits {
     every other: Draft {
       if same_cloth(original, other) { not @can_weave(other) }
     }
   }
 
   // Nor does any threading that her loom can weave take fewer shafts, spare ones included.
-  claim if result.verdict is :fits and @heddles is not :by_shaft(_) {
+  claim if result.verdict is :fits {
     every other: Draft {
       if same_cloth(original, other) and @can_weave(other) {
         result.draft.shafts_used() <= shafts_taken(other.threading, @shafts)
@@ -86,7 +86,19 @@ pub fn Loom.fit(self, original: Draft) -> Fitting {
 
       sharing.share_evenly(loads, @shafts, heddles)
     }
-    :by_shaft(counts) => sharing.share_unevenly(loads, counts)
+    :by_shaft(counts) => {
+      prove every other: Draft {
+        if same_cloth(original, other) and @can_weave(other) {
+          sharing.is_sharing(duties_of(other.threading, reduced.threading, counts), loads, counts)
+            and shafts_on_duty(duties_of(other.threading, reduced.threading, counts))
+              <= shafts_taken(other.threading, @shafts)
+        }
+      } by {
+        shortage.threading_is_a_sharing(other.threading, reduced.threading, loads, counts)
+      }
+
+      sharing.share_unevenly(loads, counts)
+    }
   }
 
   duties = shared else return Fitting { verdict: :too_few_heddles, draft: reduced, fewest_shafts }

@@ -1,10 +1,13 @@
-// Proves that when a loom's shafts all have the same heddles, counting is enough to refuse a draft.
-// Nothing in this module runs.
+// Proves that no threading does better than sharing the loom's shafts out among the reduced ones.
+// When they all have the same heddles, counting is enough to refuse a draft. Nothing in this module
+// runs.
 //
 // `reduced` is the reduced threading, and `other` is any threading of the same cloth. Each of the
 // other's shafts holds ends from just one reduced shaft. So if its shafts are taken one at a time,
 // each adds at most one to the count of shafts that the ends so far need.
 import ./draft { Place, no_shaft, shafts_taken }
+import ./sharing { is_sharing }
+import ./spreading { Duty, HeddleCount, heddles_for, shafts_on_duty }
 
 // The other threading only shares a shaft, or leaves an end loose, where the reduced one does.
 pub spec fn refines(other: [Place], reduced: [Place]) -> Bool {
@@ -17,6 +20,12 @@ pub spec fn refines(other: [Place], reduced: [Place]) -> Bool {
         if other[a] == other[b] { reduced[a] == reduced[b] }
       }
     }
+}
+
+// Returns the reduced shaft whose ends the other threading has on `shaft`, if it has any there.
+spec fn owner_of(other: [Place], reduced: [Place], shaft: Int) -> Place {
+  end = other.find_where(place => place == shaft) else return no_shaft
+  reduced.get(end) else no_shaft
 }
 
 // Counts the ends of the reduced shaft `source` that the other threading has on shafts up to `top`.
@@ -97,8 +106,7 @@ proof fn needed_at_most_taken(
     needed_on_no_shafts(other, reduced, sources, heddles)
   } else {
     needed_at_most_taken(other, reduced, sources, top - 1, heddles)
-    owner = if other.find(top) is some(end) { reduced[end] } else { no_shaft }
-    needed_on_next_shaft(other, reduced, sources, top, heddles, owner)
+    needed_on_next_shaft(other, reduced, sources, top, heddles, owner_of(other, reduced, top))
   }
 }
 
@@ -119,5 +127,57 @@ pub proof fn counting_is_enough(
     loads.sum(load => load.ceil_div(heddles)) <= shafts_taken(other, shafts)
   } by {
     needed_at_most_taken(other, reduced, loads.size, shafts, heddles)
+  }
+}
+
+// The duty that the other threading gives to each shaft of a loom.
+pub spec fn duties_of(other: [Place], reduced: [Place], heddles: [HeddleCount]) -> [Duty] {
+  range_list(0, heddles.size)
+    .map(at => Duty { source: owner_of(other, reduced, at + 1), heddles: heddles[at] })
+}
+
+proof fn duties_hold_placed(
+  other: [Place],
+  reduced: [Place],
+  heddles: [HeddleCount],
+  source: Int,
+  top: Int,
+) {
+  require refines(other, reduced), source >= 1, 0 <= top <= heddles.size
+  require every index, count in heddles { other.count(place => place == index + 1) <= count }
+  claim placed(other, reduced, source, top)
+    <= heddles_for(duties_of(other, reduced, heddles)[..top], source)
+
+  if top > 0 {
+    duties_hold_placed(other, reduced, heddles, source, top - 1)
+    placed_on_next_shaft(other, reduced, source, top, owner_of(other, reduced, top))
+  }
+}
+
+proof fn duties_are_taken(other: [Place], reduced: [Place], heddles: [HeddleCount], top: Int) {
+  require 0 <= top <= heddles.size
+  claim shafts_on_duty(duties_of(other, reduced, heddles)[..top]) <= shafts_taken(other, top)
+
+  if top > 0 { duties_are_taken(other, reduced, heddles, top - 1) }
+}
+
+// Any threading of the cloth that fits the loom is a way to share its shafts.
+pub proof fn threading_is_a_sharing(
+  other: [Place],
+  reduced: [Place],
+  loads: [Size],
+  heddles: [HeddleCount],
+) {
+  require refines(other, reduced), every place in other { place <= heddles.size }
+  require every index, count in heddles { other.count(place => place == index + 1) <= count }
+  require every index, load in loads { load == reduced.count(place => place == index + 1) }
+  claim is_sharing(duties_of(other, reduced, heddles), loads, heddles)
+  claim shafts_on_duty(duties_of(other, reduced, heddles)) <= shafts_taken(other, heddles.size)
+
+  duties_are_taken(other, reduced, heddles, heddles.size)
+  prove every index, load in loads {
+    load <= heddles_for(duties_of(other, reduced, heddles), index + 1)
+  } by {
+    duties_hold_placed(other, reduced, heddles, index + 1, heddles.size)
   }
 }
