@@ -31,6 +31,11 @@ spec fn Loom.can_weave(self, draft: Draft) -> Bool {
 }
 
 pub fn Loom.fit(self, original: Draft) -> Fitting {
+  // She always gets an answer, unless the stack runs out or a sum overflows. That would take far
+  // more shafts than any loom has.
+  claim terminates
+  claim never panics except ["deep recursion", prelude.Slice.sum, search.running_totals]
+
   claim same_cloth(original, result.draft)
   claim if result.verdict is :fits {
     @can_weave(result.draft) and result.draft.lifts_within(@shafts)
@@ -73,6 +78,7 @@ pub fn Loom.fit(self, original: Draft) -> Fitting {
   }
 
   loads = reduced.loads()
+  prove every index, load in loads { reduced.threading.has(index + 1) and load >= 1 }
   shared = match @heddles {
     :plenty => return Fitting { verdict: :fits, draft: reduced, fewest_shafts }
     :on_each_shaft(heddles) => {

@@ -53,6 +53,7 @@ fn Search.place_from(edit self, load: Size, edit free: List<HeddleCount>) -> Lis
   claim @loads == old @loads and free == old free
   claim if result is some(duties) { is_solution(duties, @loads[load..], free) }
   claim if result is none { not can_place(@loads[load..], free) }
+  decreases (@loads.size - load, free.size + 1)
 
   if load == @loads.size {
     return free.map(size => Duty { source: no_shaft, heddles: size })
@@ -83,6 +84,7 @@ fn Search.cover(
   }
 
   claim if result is none { not can_cover(need, @loads[load + 1..], free, first) }
+  decreases (@loads.size - load, free.size)
 
   if need <= 0 { return @place_from(load + 1, edit free) }
   if not could_hold(free, need, @loads[load + 1..]) { return none }
@@ -156,7 +158,8 @@ fn shafts_to_try(free: [HeddleCount], need: Int, first: Size) -> List<Size> {
 // A quick test that only refuses what's hopeless. There have to be enough heddles in all, and
 // enough shafts even if every need could take the largest ones.
 fn could_hold(free: [HeddleCount], need: Int, later: [Load]) -> Bool {
-  proved require is_descending(free)
+  proved require is_descending(free), need > 0
+  claim never panics except [prelude.Slice.sum, running_totals]
   claim every first: Size {
     if can_cover(need, later, free, first) { result }
   } by {
@@ -164,14 +167,7 @@ fn could_hold(free: [HeddleCount], need: Int, later: [Load]) -> Bool {
     shafts_add_up(need, later, free, first, free, 0, need)
   }
 
-  var totals: List<Int> = [0]
-  for at, size in free {
-    invariant totals.size == at + 1
-      and every count, total in totals { total == free[..count].sum() }
-
-    totals.push(totals[at] + size)
-  }
-
+  totals = running_totals(free)
   prove every wanted: Int {
     shafts_to_reach(totals, wanted) <= shafts_needed(free, 0, wanted)
   } by {
@@ -183,9 +179,25 @@ fn could_hold(free: [HeddleCount], need: Int, later: [Load]) -> Bool {
     load => shafts_to_reach(totals, load.ends),
     load => shafts_needed(free, 0, load.ends),
   )
-  need + later.sum(load => load.ends) <= totals[free.size]
-    and shafts_to_reach(totals, need) + later.sum(load => shafts_to_reach(totals, load.ends))
-      <= free.size
+  later.sum(load => load.ends) <= totals[free.size] - need
+    and later.sum(load => shafts_to_reach(totals, load.ends))
+      <= free.size - shafts_to_reach(totals, need)
+}
+
+// Returns the heddles on the first 0, 1, 2 and so on of the shafts.
+fn running_totals(sizes: [HeddleCount]) -> List<Int> {
+  claim result.size == sizes.size + 1
+  claim every count, total in result { total == sizes[..count].sum() }
+
+  var totals: List<Int> = [0]
+  for at, size in sizes {
+    invariant totals.size == at + 1
+      and every count, total in totals { total == sizes[..count].sum() }
+
+    totals.push(totals[at] + size)
+  }
+
+  totals
 }
 
 fn shafts_to_reach(totals: [Int], need: Int) -> Int {

@@ -50,6 +50,7 @@ pub fn share_evenly(loads: [Size], shafts: Int, heddles: HeddleCount) -> List<Du
 // So it's a complete search, which only leaves out choices that can't do better than one it tries.
 pub fn share_unevenly(loads: [Size], heddles: [HeddleCount]) -> List<Duty>? {
   require every load in loads { load >= 1 }
+  claim never panics except ["deep recursion", prelude.Slice.sum, search.running_totals]
   claim if result is some(duties) { is_sharing(duties, loads, heddles) }
 
   // If there's any way to share, it finds one, and on no more shafts.
@@ -71,9 +72,9 @@ pub fn share_unevenly(loads: [Size], heddles: [HeddleCount]) -> List<Duty>? {
   }
 
   // Small loads have the fewest choices, so placing them first finds a dead end soonest.
-  load_order = largest_first(loads.map(load => Int(load))).reversed()
+  load_order = largest_first(loads.map(load => HeddleCount(load))).reversed()
   queue = load_order.map(at => Load { source: at + 1, ends: loads[at] })
-  shaft_order = largest_first(heddles.map(count => Int(count)))
+  shaft_order = largest_first(heddles)
 
   // No shaft can use more heddles than there are ends. Leaving the rest out keeps sums in range.
   ends = loads.sum()
@@ -132,6 +133,8 @@ fn in_loom_order(ranked: [Duty], shaft_order: [Size], heddles: [HeddleCount]) ->
 }
 
 fn fits_in_order(loads: [Size], heddles: [HeddleCount]) -> Bool {
+  claim result == (loads.size <= heddles.size and every at, load in loads { load <= heddles[at] })
+
   for at, load in loads {
     if at == heddles.size or load > heddles[at] { return false }
   }
@@ -152,7 +155,7 @@ spec fn is_ordering(order: [Size], size: Int) -> Bool {
 
 // Returns the indexes in order of size. Equal sizes keep their order, which favors the front
 // shafts.
-fn largest_first(sizes: [Int]) -> List<Size> {
+fn largest_first(sizes: [HeddleCount]) -> List<Size> {
   claim is_ordering(result, sizes.size)
   claim every b in 0..result.size {
     every a in 0..b { sizes[result[a]] >= sizes[result[b]] }
