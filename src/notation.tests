@@ -1,3 +1,4 @@
+import random
 import ./made_up { Sketch, draft_of }
 
 test "lines with the same heading add up, and each can repeat" {
@@ -81,6 +82,67 @@ test "what's written reads back the same" (sketch: Sketch) {
   } else {
     expect parse(text) == draft
   }
+}
+
+test "each line of a threading says which ends it has" {
+  comments = write_threading(List.filled(45, Place(1)))
+    .lines()
+    .filter_map(line => line.cut('#').1.map(comment => Text(comment)))
+  expect comments == [" ends 1 to 20", " ends 21 to 40", " ends 41 to 45"]
+}
+
+// Some lines under one heading, and the items that they stand for once the repeats are written out.
+data Section { lines: List<Text>, items: List<List<Shaft>> }
+
+// Makes up a section in which each item joins up to `most` numbers, none of them above `highest`.
+fn made_up_section(edit rng: random.Rng, heading: Str, most: Int, highest: Int) -> Section {
+  var section = Section { lines: [], items: [] }
+  for _ in 0..rng.between(1, 4) {
+    items = List.filled_by(
+      rng.between(1, 15),
+      _ => List.filled_by(rng.between(0, most), _ => Shaft(rng.between(1, highest))),
+    )
+    words = items.map(item => if item.is_empty() {
+      Text("-")
+    } else {
+      item.map(number => "{number}").join("+")
+    })
+
+    repeats = if rng.chance(0.5) { 1 } else { rng.between(2, 12) }
+    section.lines.push(
+      "{heading}: {words.join(" ")}" + if repeats > 1 { " x{repeats}" } else { "" }
+    )
+    for _ in 0..repeats { section.items += items }
+  }
+
+  section
+}
+
+// The proofs and the guild's check both begin at the draft that was read, so neither would notice
+// if it weren't the one that she wrote.
+test "a made-up tie-up and treadling are read as they were meant" (seed: u64) {
+  var rng = random.new(seed)
+  threading = made_up_section(edit rng, "threading", most: 1, highest: 120)
+  tie_up = made_up_section(edit rng, "tieup", most: 6, highest: 120)
+  treadling = made_up_section(edit rng, "treadling", most: 4, highest: tie_up.items.size)
+
+  // The sections are mixed together, though each one's lines stay in order.
+  var waiting = [threading, tie_up, treadling].map(section => section.lines), text = ""
+  while waiting.any(lines => not lines.is_empty()) {
+    edit lines = waiting[rng.below(3)]
+    if not lines.is_empty() { text += lines.remove(0) + "\n" }
+  }
+
+  expect parse(text) == draft_of(
+    threading.items.map(item => Place(item.first() else no_shaft)),
+    treadling.items.map(treadles => treadles.flat_map(treadle => tie_up.items[treadle - 1])),
+  )
+}
+
+test "a made-up lift plan is read as it was meant" (seed: u64) {
+  var rng = random.new(seed)
+  plan = made_up_section(edit rng, "liftplan", most: 6, highest: 120)
+  expect parse("threading: 1\n" + plan.lines.join("\n")) == draft_of([1], plan.items)
 }
 
 test "a damaged draft is read or refused, and never panics" (position: u16, replacement: Char) {
