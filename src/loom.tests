@@ -99,6 +99,18 @@ test "a crowded shaft takes turns with a spare one, which rises with it" {
   }
 }
 
+test "a shaft drops out of the turns when it's full" {
+  draft = draft_of([1, 1, 1, 1, 1, 1, 1], [[1]])
+  expect Loom { shafts: 3, heddles: :by_shaft([2, 1, 4]) }.fit(draft).draft
+    == draft_of([1, 2, 3, 1, 3, 3, 3], [[1, 2, 3]])
+}
+
+test "a cloth in which no end rises needs no shaft and no heddle" {
+  heddles: Heddles = each(:plenty, :on_each_shaft(1), :by_shaft([0, 0]))
+  expect Loom { shafts: 2, heddles }.fit(draft_of([1, 2, 0], [[3]]))
+    == Fitting { verdict: :fits, draft: draft_of([0, 0, 0], [[]]), fewest_shafts: 0 }
+}
+
 test "a shaft that's exactly full isn't spread" {
   draft = draft_of([1, 1, 1], [[1]])
   expect Loom { shafts: 2, heddles: :on_each_shaft(3) }.fit(draft).draft == draft

@@ -51,6 +51,14 @@ test "a draft that doesn't fit is still shown on its fewest shafts" with scenari
   })
 }
 
+test "a refusal for too few heddles shows the same draft as a loom with plenty" with scenarios {
+  with_tool(() => {
+    refused = run_command("plain --shafts 3 --heddles {each("1", "3,1,0")}").stdout.lines()
+    expect refused[2] == "Here is the draft for a loom that could weave it."
+    expect refused[3..] == run_command("plain --shafts 3").stdout.lines()[2..]
+  })
+}
+
 test "crowded shafts are spread if there are enough spare ones" with scenarios {
   with_tool(() => {
     spread = run_command("plain --shafts 4 --heddles 1")

@@ -53,6 +53,13 @@ pub fn share_unevenly(loads: [Size], heddles: [HeddleCount]) -> List<Duty>? {
   claim never panics except ["deep recursion", prelude.Slice.sum, search.running_totals]
   claim if result is some(duties) { is_sharing(duties, loads, heddles) }
 
+  // Nothing moves unless it has to.
+  claim if loads.size <= heddles.size and every at, load in loads { load <= heddles[at] } {
+    result is some(duties)
+      and duties.size == loads.size
+      and every at, duty in duties { duty.source == at + 1 }
+  }
+
   // If there's any way to share, it finds one, and on no more shafts.
   claim every other: List<Duty> {
     if other.size == heddles.size and is_sharing(other, loads, heddles) {
@@ -66,7 +73,6 @@ pub fn share_unevenly(loads: [Size], heddles: [HeddleCount]) -> List<Duty>? {
     each_load_takes_a_shaft(other, loads)
   }
 
-  // Nothing moves unless it has to.
   if fits_in_order(loads, heddles) {
     return List.filled_by(loads.size, at => Duty { source: at + 1, heddles: heddles[at] })
   }
