@@ -72,6 +72,18 @@ fn run(options: Options) -> u8 {
       }
   }
 
+  // The page and the exit code report the fitting of that draft to her loom.
+  claim before printout.write(hers, her_loom, shown, _) {
+    (last Options.loom returned given and identical(given, her_loom))
+      and any Loom.fit(used, draft) returned answer {
+        identical(used, her_loom) and identical(draft, hers) and identical(answer, shown)
+      }
+  }
+
+  claim if succeeds {
+    last Loom.fit returned answer and result == if answer.verdict is :fits { 0 } else { 1 }
+  }
+
   // That page is all that's printed.
   claim before io.with_stdout(_) { printout.write returned _ }
   claim never uses Stdout except [io.with_stdout]
