@@ -124,6 +124,5 @@ proof fn taken_shafts_are_listed(shafts: [Int], threading: [Place], top: Int) {
   claim shafts_taken(threading, top) <= shafts.size
 
   taken = range_list(1, top + 1).filter(shaft => is_taken(threading, shaft))
-  prove taken.all_distinct(shaft => shaft)
   pigeonhole(taken, shaft => shaft, shafts)
 }

@@ -60,15 +60,6 @@ proof fn larger_is_no_worse(
   }
 }
 
-// Of two shafts of one size, the first will do whenever the second would.
-proof fn first_of_a_size_will_do(need: Int, later: [Load], free: [HeddleCount], at: Int) {
-  require is_descending(free), 1 <= at < free.size, free[at - 1] == free[at]
-  claim if can_begin(need, later, free, at) { can_begin(need, later, free, at - 1) }
-
-  rest = need - free[at]
-  larger_is_no_worse(rest, later, free.without(at), at, rest, free.without(at - 1), at - 1)
-}
-
 // If a shaft meets the need by itself, it will do whenever a larger one would.
 proof fn smaller_will_do(need: Int, later: [Load], free: [HeddleCount], larger: Int, at: Int) {
   require is_descending(free), 0 <= larger <= at < free.size, need <= free[at]
@@ -186,7 +177,6 @@ proof fn solution_is_reached(
       solution_is_reached(later[0].source, later[0].ends, later[1..], duties, free, 0, cap)
     }
   } else if duties[first].source == source {
-    prove duties.without(first)[first..] == duties[first + 1..]
     solution_is_reached(
       source,
       need - free[first],

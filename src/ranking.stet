@@ -13,10 +13,6 @@ proof fn each_load_takes_a_shaft(duties: [Duty], loads: [Size]) {
     any duty in duties { duty.source == index + 1 }
   }
 
-  prove every index in 0..loads.size {
-    any source in sources { source == index + 1 }
-  }
-
   pigeonhole(range_list(0, loads.size), index => index + 1, sources)
 }
 
@@ -30,7 +26,6 @@ proof fn reordering_keeps_totals(duties: [Duty], order: [Size]) {
   indexes = order.map(at => Int(at))
   permutation_map(indexes, range_list(0, duties.size), at => duties[at])
   prove identical(indexes.map(at => duties[at]), order.map(at => duties[at]))
-  prove identical(range_list(0, duties.size).map(at => duties[at]), duties)
 }
 
 // Leaving out the idle shafts loses no heddles, and can only move a shaft up the order.

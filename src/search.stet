@@ -127,15 +127,7 @@ fn shafts_to_try(free: [HeddleCount], need: Int, first: Size) -> List<Size> {
       }
     }
 
-    if shaft > first and free[shaft] == free[shaft - 1] {
-      prove every later: List<Load> {
-        if can_begin(need, later, free, shaft) { can_begin(need, later, free, shaft - 1) }
-      } by {
-        first_of_a_size_will_do(need, later, free, shaft)
-      }
-
-      continue
-    }
+    if shaft > first and free[shaft] == free[shaft - 1] { continue }
 
     if free[shaft] >= need {
       prove every later: List<Load> {
@@ -174,11 +166,6 @@ fn could_hold(free: [HeddleCount], need: Int, later: [Load]) -> Bool {
     too_few_to_reach(free, 0, max(shafts_to_reach(totals, wanted) - 1, 0), wanted)
   }
 
-  proof sum_le(
-    later,
-    load => shafts_to_reach(totals, load.ends),
-    load => shafts_needed(free, 0, load.ends),
-  )
   later.sum(load => load.ends) <= totals[free.size] - need
     and later.sum(load => shafts_to_reach(totals, load.ends))
       <= free.size - shafts_to_reach(totals, need)
@@ -190,12 +177,7 @@ fn running_totals(sizes: [HeddleCount]) -> List<Int> {
   claim every count, total in result { total == sizes[..count].sum() }
 
   var totals: List<Int> = [0]
-  for at, size in sizes {
-    invariant totals.size == at + 1
-      and every count, total in totals { total == sizes[..count].sum() }
-
-    totals.push(totals[at] + size)
-  }
+  for at, size in sizes { totals.push(totals[at] + size) }
 
   totals
 }

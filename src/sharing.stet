@@ -107,6 +107,11 @@ pub fn share_unevenly(loads: [Size], heddles: [HeddleCount]) -> List<Duty>? {
     }
 
     if search.find_duties(queue, sizes[..count]) is some(ranked) {
+      // The queue is the loads in another order, so none is left out.
+      prove every index, load in loads { load <= heddles_for(ranked, index + 1) } by {
+        prove any queued in queue { queued.source == index + 1 and queued.ends == load }
+      }
+
       return in_loom_order(ranked, shaft_order, heddles)
     }
   }
@@ -124,10 +129,11 @@ fn in_loom_order(ranked: [Duty], shaft_order: [Size], heddles: [HeddleCount]) ->
 
   var duties = heddles.map(count => Duty { source: no_shaft, heddles: count })
   for rank, duty in ranked {
-    invariant duties.size == heddles.size
-      and every at, each in duties { each.heddles == heddles[at] }
     invariant shafts_on_duty(duties) <= rank
     invariant every later in rank..heddles.size { duties[shaft_order[later]].source == no_shaft }
+
+    // Each duty lands on a shaft that was idle, so no load loses the heddles that it has been
+    // given.
     invariant every source: Shaft {
       heddles_for(ranked[..rank], source) <= heddles_for(duties, source)
     }
