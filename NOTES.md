@@ -12,7 +12,8 @@
 1. Every crossing in my new cloth is the same as in the original, selvages included.
 2. I'm never told that a pattern won't fit when some threading would do it.
 3. I'm never told that it fits with a threading that needs a shaft or a heddle that I don't have.
-4. No threading gives me the same cloth on fewer shafts.
+4. No threading gives me the same cloth on fewer shafts, and none that my loom can weave takes fewer
+   spare ones.
 5. The guild's old reduction and the new one reach the same shaft count and the same cloth.
 6. I'm never shown a draft unless the guild's code draws the same cloth from it as from mine.
 
