@@ -82,3 +82,22 @@ test "enough heddles in all isn't enough" { expect sources([60, 60], [100, 30]) 
 test "huge numbers of heddles don't overflow" {
   expect sources([5, 5], [0, Int.max_value(), Int.max_value()]) == [0, 2, 1]
 }
+
+test "a 32-shaft loom with about 100 heddles on each shaft is refused without a long wait" {
+  heddles: List<HeddleCount> = [
+    102, 102, 103, 107, 107, 97, 97, 110, 102, 108, 97, 108, 96, 104, 98, 105, 102, 93, 107, 98, 91,
+    109, 94, 91, 92, 91, 108, 108, 106, 90, 97, 91,
+  ]
+  expect share_unevenly(List.filled(7, Size(432)), heddles) is none
+}
+
+test "four crowded shafts are spread over a 32-shaft loom without a long wait" {
+  heddles: List<HeddleCount> = [
+    78, 94, 48, 42, 82, 116, 42, 152, 142, 124, 92, 66, 50, 124, 90, 68, 54, 46, 94, 112, 104, 126,
+    118, 74, 142, 154, 152, 64, 76, 136, 108, 86,
+  ]
+  loads: List<Size> = [686, 379, 1187, 719]
+
+  // The 30 largest shafts have one heddle to spare, but three of the loads are odd.
+  expect share_unevenly(loads, heddles).map(duties => shafts_taken(duties, loads, heddles)) == 31
+}
