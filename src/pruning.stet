@@ -86,6 +86,34 @@ proof fn heddles_add_up(need: Int, later: [Load], free: [HeddleCount], first: In
   }
 }
 
+// At any prices, the shafts that the needs take are worth at least what the needs cost.
+proof fn prices_add_up(need: Int, later: [Load], free: [HeddleCount], first: Int, prices: Prices) {
+  claim if can_cover(need, later, free, first) {
+    cost_of(need, later, prices) <= worth_of(free, prices)
+  }
+
+  decreases later.size + free.size
+
+  if need <= 0 {
+    if later.size > 0 { prices_add_up(later[0].ends, later[1..], free, 0, prices) }
+  } else {
+    prove every at in 0..free.size {
+      if can_begin(need, later, free, at) { cost_of(need, later, prices) <= worth_of(free, prices) }
+    } by {
+      prices_add_up(need - free[at], later, free.without(at), at, prices)
+      pricing.no_shaft_is_a_bargain(prices, need, free[at])
+    }
+  }
+}
+
+spec fn cost_of(need: Int, later: [Load], prices: Prices) -> Int {
+  prices.least_for(need) + later.sum(load => prices.least_for(load.ends))
+}
+
+spec fn worth_of(free: [HeddleCount], prices: Prices) -> Int {
+  free.sum(size => Int(prices.of_shaft(size)))
+}
+
 // Counts the shafts that meet a need, if they're taken in order and begin at `from`. It's one more
 // than there are if they run out.
 spec fn shafts_needed(sizes: [HeddleCount], from: Int, need: Int) -> Int {

@@ -1,6 +1,7 @@
 // Searches for a way to give each load enough heddles, from shafts of different sizes. A shaft's
 // *size* is its number of heddles, and shafts are always listed from the largest down.
 import ./draft { Shaft, no_shaft }
+import ./pricing { Prices }
 import ./spreading { Duty, HeddleCount, heddles_for }
 
 part pruning
@@ -61,7 +62,8 @@ fn Search.place_from(edit self, load: Size, edit free: List<HeddleCount>) -> Lis
 
   state = (load, copy free)
   if @dead_ends.has(state) { return none }
-  found = @cover(load, @loads[load].ends, edit free, 0)
+  prices = pricing.auction(free, @loads[load..].map(each => each.ends))
+  found = @cover(load, @loads[load].ends, edit free, 0, prices)
   if found is none { @dead_ends.add(state) }
   found
 }
@@ -74,6 +76,7 @@ fn Search.cover(
   need: Int,
   edit free: List<HeddleCount>,
   first: Size,
+  prices: Prices,
 ) -> List<Duty>? {
   require load < @loads.size, first <= free.size
   proved require is_descending(free)
@@ -88,8 +91,9 @@ fn Search.cover(
 
   if need <= 0 { return @place_from(load + 1, edit free) }
   if not could_hold(free, need, @loads[load + 1..]) { return none }
+  if not could_afford(free, need, @loads[load + 1..], prices) { return none }
 
-  choices = shafts_to_try(free, need, first)
+  choices = best_buys_first(shafts_to_try(free, need, first), free, need, prices)
   for tried, shaft in choices {
     invariant @loads == old @loads and free == old free
     invariant every failed in choices[..tried] {
@@ -97,7 +101,7 @@ fn Search.cover(
     }
 
     size = free.remove(shaft)
-    found = @cover(load, need - size, edit free, shaft)
+    found = @cover(load, need - size, edit free, shaft, prices)
     free.insert(shaft, size)
 
     var duties = found else continue
@@ -147,6 +151,16 @@ fn shafts_to_try(free: [HeddleCount], need: Int, first: Size) -> List<Size> {
   shafts
 }
 
+// The shafts that meet a need most cheaply are the likeliest to leave enough for the later loads.
+fn best_buys_first(shafts: [Size], free: [HeddleCount], need: Int, prices: Prices) -> List<Size> {
+  proved require need > 0, every shaft in shafts { shaft < free.size }
+  claim never panics
+  claim every shaft in result { shafts.has(shaft) }
+  claim every shaft in shafts { result.has(shaft) }
+
+  shafts.sorted_by(shaft => prices.of_need_with(need, free[shaft]))
+}
+
 // A quick test that only refuses what's hopeless. There have to be enough heddles in all, and
 // enough shafts even if every need could take the largest ones.
 fn could_hold(free: [HeddleCount], need: Int, later: [Load]) -> Bool {
@@ -169,6 +183,20 @@ fn could_hold(free: [HeddleCount], need: Int, later: [Load]) -> Bool {
   later.sum(load => load.ends) <= totals[free.size] - need
     and later.sum(load => shafts_to_reach(totals, load.ends))
       <= free.size - shafts_to_reach(totals, need)
+}
+
+// Another test that only refuses what's hopeless: the needs can't cost more than the shafts are
+// worth.
+fn could_afford(free: [HeddleCount], need: Int, later: [Load], prices: Prices) -> Bool {
+  claim never panics except [prelude.Slice.sum]
+  claim every first: Size {
+    if can_cover(need, later, free, first) { result }
+  } by {
+    prices_add_up(need, later, free, first, prices)
+  }
+
+  later.sum(load => Int(prices.of_need(load.ends)))
+    <= free.sum(size => Int(prices.of_shaft(size))) - prices.of_need(need)
 }
 
 // Returns the heddles on the first 0, 1, 2 and so on of the shafts.
