@@ -150,3 +150,8 @@ test "a damaged draft is read or refused, and never panics" (position: u16, repl
   chars[Int(position) % chars.size] = replacement
   _ = message_for(chars.map(char => "{char}").join(""))
 }
+
+test "a comment ends at a carriage return, so the line after it isn't lost" {
+  expect parse("threading: 1 2  # border\rthreading: 3 4\nliftplan: 1 2 3 4\n")
+    == draft_of([1, 2, 3, 4], [[1], [2], [3], [4]])
+}
