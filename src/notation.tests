@@ -155,3 +155,32 @@ test "a comment ends at a carriage return, so the line after it isn't lost" {
   expect parse("threading: 1 2  # border\rthreading: 3 4\nliftplan: 1 2 3 4\n")
     == draft_of([1, 2, 3, 4], [[1], [2], [3], [4]])
 }
+
+// What Unicode says must end a line, and so what her editor may show as the end of one.
+const line_endings: List<Text> = [
+  "\n",
+  "\r\n",
+  "\r",
+  "\u{b}",
+  "\u{c}",
+  "\u{85}",
+  "\u{2028}",
+  "\u{2029}",
+]
+
+test "every line that she sees is read and counted, however each one ends" (seed: u64) {
+  var rng = random.new(seed)
+  threading = made_up_section(edit rng, "threading", most: 1, highest: 12)
+  plan = made_up_section(edit rng, "liftplan", most: 3, highest: 12)
+  lines = threading.lines + plan.lines
+
+  var text = ""
+  for line in lines {
+    text += line + if rng.chance(0.5) { "  # a note" } else { "" }
+    text += line_endings[rng.below(line_endings.size)]
+  }
+
+  expect parse(text)
+    == draft_of(threading.items.map(item => Place(item.first() else no_shaft)), plan.items)
+  expect message_for(text + "a mistake").starts_with("line {lines.size + 1}: ")
+}
