@@ -27,4 +27,5 @@
 - An end on no shaft counts as under the weft in every pick, even if she'd weave it in by hand.
 - The loom's treadles aren't counted, since the result is a lift plan.
 - A draft needs at least one end and one pick. Headings may be in either case.
+- A line, and so a comment, ends at any of Unicode's line endings, such as a bare carriage return.
 - A count of 0 heddles is allowed for one shaft in a list, but not for all shafts at once as `--heddles 0`.

@@ -109,11 +109,21 @@ fn Step.lift(self, tie_up: [Numbers]) -> Set<Shaft> {
   lift
 }
 
+// Ends every line with a line feed. Any other ending would let a comment swallow the next line.
+fn with_line_feeds(text: Str) -> Text {
+  var plain = text.replace("\r\n", "\n")
+  for ending in "\r\u{b}\u{c}\u{85}\u{2028}\u{2029}".chars {
+    plain = plain.replace("{ending}", "\n")
+  }
+
+  plain
+}
+
 pub fn parse(text: Str) -> Draft {
   var sections = Sections {}
 
   // Some editors begin a file with a byte-order mark.
-  for index, content in text.trim_prefix("\u{feff}").lines() {
+  for index, content in with_line_feeds(text.trim_prefix("\u{feff}")).lines() {
     line = index + 1
     sections.add_line(line, content) catch problem { fail BadDraft { line, problem } }
   }
