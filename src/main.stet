@@ -106,6 +106,15 @@ fn report_error(exit_code: u8, message: Str) -> u8 {
 }
 
 fn main() -> u8 {
+  // Once the options are read, the exit code is the fitting's, and a failure can't pass for one.
+  claim if run called {
+    (last run returned code and result == code) or (not (run returned _) and result >= 2)
+  }
+
+  // Nothing is printed but the page, or the help.
+  claim run.calls.size <= 1
+  claim never uses Stdout except [run, cli.read, cli.report]
+
   options = cli.read<Options>("rethread") catch e { return cli.report(e) }
   run(options) catch failure {
     match failure {
