@@ -8,7 +8,8 @@ import ./spreading { HeddleCount }
 const highest_price = 1_000_000_000_000
 const opening_price_per_heddle = 100_000.0
 
-// These were tuned on looms like those in test/looms.sh.
+// These were tuned on looms like those in test/looms.sh. Each round of the auction moves the prices
+// by a smaller step, and partly in the same direction as the round before.
 const auction_rounds = 500
 const first_step = 0.1  // as a share of the average price
 const step_decay = 0.988
@@ -22,7 +23,7 @@ pub type Prices {
 }
   claim is_least(@by_need, @by_size)
 
-// Nothing costs nothing, and no need costs more than it would by starting with any one shaft.
+// A need of 0 is free, and no need costs more than it would by starting with any one shaft.
 spec fn is_least(by_need: [Price], by_size: Map<HeddleCount, Price>) -> Bool {
   by_need.size > 0 and by_need[0] == 0 and every need, cost in by_need {
     every size, price in by_size { cost <= price + by_need[max(need - size, 0)] }
@@ -33,8 +34,6 @@ spec fn is_least(by_need: [Price], by_size: Map<HeddleCount, Price>) -> Bool {
 fn Prices.new(take by_size: Map<HeddleCount, Price>, most: Size) -> Prices {
   var by_need: List<Price> = [0]
   for need in 1..most + 1 {
-    invariant by_need.size == need and is_least(by_need, by_size)
-
     var least: Price = highest_price
     for size, price in by_size {
       if size > 0 { least = min(least, price + by_need[max(need - size, 0)]) }

@@ -101,6 +101,8 @@ proof fn prices_add_up(need: Int, later: [Load], free: [HeddleCount], first: Int
       if can_begin(need, later, free, at) { cost_of(need, later, prices) <= worth_of(free, prices) }
     } by {
       prices_add_up(need - free[at], later, free.without(at), at, prices)
+
+      // Taking this shaft lowers the need's cost by no more than the shaft is worth.
       pricing.no_shaft_is_a_bargain(prices, need, free[at])
     }
   }
