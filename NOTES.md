@@ -1,23 +1,12 @@
 # Notes
 
 ## Open questions
-- **What counts as "some threading"?** Here each end goes through one heddle on one shaft, or through
-  none, and the ends keep their order. Long-eyed heddles, which put an end on several shafts, and
-  pick-up by hand can weave more, but are outside the partition refinement that SPEC.md asks for. So
-  `threading: 1 2 3` with `liftplan: 1+3 2+3 -` is refused on two shafts, though they could weave it.
-- **Does an end that never rises need a shaft?** Here it doesn't: it's left out of the heddles, and the
-  printout says so. Counting a shaft for it could refuse a pattern that fits. An end that always rises
-  does take a shaft, though she could leave it out too and pass the shuttle under it.
 - **Should a floating selvage have a mark of its own?** Here it's written `-`, like any end that never
   rises, so the picture shows it under every pick and the printout says to pass the shuttle over it.
   If she does just that, it's never woven in. With its own mark, it could be shown as woven by hand.
 - **Should a likely slip of the pen get a warning?** Here a draft may raise a shaft that has no ends, or
   never raise one that has some. So `tieup: 12 23 34 41`, meant as `1+2 2+3 3+4 4+1`, is answered with
   "It fits, on 0 shafts." One mistyped number could likewise make a cloth seem to need fewer shafts.
-- **Can she move heddles between shafts?** Here they stay where she says they are. So three ends on each
-  of two shafts are refused with `--heddles 5,1`, though moving two heddles would do.
-- **Should a slow search give up?** Here it never does, and prints nothing while it runs (README.md has
-  the times). Giving up would need a third answer, "not known", since it mustn't say "won't fit".
 
 ## Rules that always hold
 1. Every crossing in my new cloth is the same as in the original, selvages included.
@@ -29,6 +18,11 @@
 6. I'm never shown a draft unless the guild's code draws the same cloth from it as from mine.
 
 ## Other rules
+- An end goes through one heddle at most, and the ends keep their order. Long-eyed heddles and pick-up
+  are out, so they don't count as "some threading".
+- An end that never rises needs no shaft. One that always rises takes one.
+- Heddles stay on the shafts where she says they are.
+- A slow search never gives up, and README.md gives the limit.
 - The reduced shafts are numbered in the order that they first appear in the threading.
 - With equal heddles, those numbers stay, and the overflow goes onto the next shafts behind them.
 - With a count for each shaft, the numbers stay if every shaft fits where it is. Otherwise the draft
