@@ -13,9 +13,10 @@ pub const no_shaft = 0
 pub data Draft {
   threading: List<Place>,   // for each end, from the left selvage to the right one
   lifts: List<Set<Shaft>>,  // for each pick, the shafts that rise
-}
+  floating: Set<Size>,      // the ends that are floating selvages, which she weaves in by hand
+} where every end in floating { end < threading.size and threading[end] == no_shaft }
 
-// Says whether the end lies over the weft where it crosses the pick.
+// Says whether the loom lifts the end over the weft in the pick. It never lifts a floating selvage.
 pub fn Draft.is_up(self, end: Size, pick: Size) -> Bool {
   require end < @threading.size, pick < @lifts.size
 
@@ -87,10 +88,11 @@ pub spec fn Draft.lifts_within(self, shafts: Int) -> Bool {
   }
 }
 
-// Every crossing is the same, from one selvage to the other.
+// The same ends are floating selvages, and every other crossing is the same.
 pub spec fn same_cloth(a: Draft, b: Draft) -> Bool {
   a.threading.size == b.threading.size
     and a.lifts.size == b.lifts.size
+    and a.floating == b.floating
     and every end in 0..a.threading.size {
       every pick in 0..a.lifts.size { a.is_up(end, pick) == b.is_up(end, pick) }
     }

@@ -2,8 +2,8 @@
 import random
 import ./draft { Draft, Place, Shaft }
 
-pub fn draft_of(threading: List<Place>, lifts: List<List<Shaft>>) -> Draft {
-  Draft { threading, lifts: lifts.map(shafts => Set.of(shafts)) }
+pub fn draft_of(threading: List<Place>, lifts: List<List<Shaft>>, floating: [Size] = []) -> Draft {
+  Draft { threading, lifts: lifts.map(shafts => Set.of(shafts)), floating: Set.of(floating) }
 }
 
 // A generated draft has only a few shafts, so that ends often share one or rise together.
@@ -15,6 +15,7 @@ pub fn Sketch.draft(self) -> Draft {
   Draft {
     threading: @threading.map(place => Place(place)),
     lifts: @lifts.map(shafts => Set.of(shafts.map(shaft => Shaft(shaft)))),
+    floating: Set(),
   }
 }
 
@@ -38,5 +39,9 @@ pub fn disguised(seed: u64, ends: Size, picks: Shaft, shafts: Shaft, kinds: Shaf
   edit lift = lifts[rng.below(picks)]
   if not lift.swap_remove(flipped) { lift.add(flipped) }
 
-  Draft { threading: List.filled_by(ends, _ => Place(rng.between(1, shafts))), lifts }
+  Draft {
+    threading: List.filled_by(ends, _ => Place(rng.between(1, shafts))),
+    lifts,
+    floating: Set(),
+  }
 }

@@ -1,4 +1,5 @@
 // These tests run the real main, and the guild's real Rust code, on a simulated machine.
+import random
 import system { FakeDisk, FakeEnv, FakeLog, FakeStdout }
 import server/scenarios { CommandResult, run_command }
 import ./made_up { Sketch }
@@ -290,5 +291,89 @@ test "floating selvages are kept in a draft that doesn't fit" with scenarios {
     """
   with_tool(() => {
     expect run_command("--shafts 8", input: input) == CommandResult { exit_code: 1, stdout: page }
+  })
+}
+
+// A made-up draft as she'd write it, and the options for a made-up loom. What the page should say
+// is worked out from these, with none of the program's code.
+data Job { ends: List<Text>, tie_up: List<List<Int>>, treadling: List<Int>, options: Text }
+
+fn made_up_job(seed: u64) -> Job {
+  var rng = random.new(seed)
+  highest = rng.between(1, 12)
+  ends = List.filled_by(
+    rng.between(1, if rng.chance(0.5) { 8 } else { 130 }),
+    _ => match rng.below(12) {
+      0 => Text("f")
+      1 => Text("F")
+      2 => Text("-")
+      else => "{rng.between(1, highest)}"
+    },
+  )
+  tie_up = List.filled_by(
+    rng.between(1, 6),
+    _ => List.filled_by(rng.between(1, 5), _ => rng.between(1, highest)),
+  )
+  treadling = List.filled_by(rng.between(1, 8), _ => rng.between(1, tie_up.size))
+
+  shafts = rng.between(2, 10)
+  heddles = List.filled_by(shafts, _ => "{rng.between(0, ends.size / 3 + 1)}")
+  options = match rng.below(3) {
+    0 => "--shafts {shafts}"
+    1 => "--shafts {shafts} --heddles {rng.between(1, ends.size / 3 + 1)}"
+    else => "--shafts {shafts} --heddles {heddles.join(",")}"
+  }
+
+  Job { ends, tie_up, treadling, options }
+}
+
+fn Job.page(self) -> Text {
+  treadles = @tie_up.map(shafts => shafts.map(shaft => "{shaft}").join("+"))
+  input = """
+    threading: {@ends.join(" ")}
+    tieup: {treadles.join(" ")}
+    treadling: {@treadling.map(treadle => "{treadle}").join(" ")}
+    """
+  run_command(@options, input: input).stdout
+}
+
+fn Job.mark(self, end: Str, treadle: Int) -> Text {
+  if end is "f" | "F" { return "|" }
+  if @tie_up[treadle - 1].any(shaft => "{shaft}" == end) { "█" } else { "·" }
+}
+
+// Returns the row of marks that she should see for each pick.
+fn Job.picture(self) -> List<Text> {
+  @treadling.map(treadle => @ends.map(end => @mark(end, treadle)).join(""))
+}
+
+// Returns the page's row of marks for each pick, with its panels side by side.
+fn picture_on(page: Str) -> List<Text> {
+  var rows = Map<Int, Text>()
+  for line in (page.cut_text("\nCloth, with").1 else "").lines() {
+    if line.words().list() is [label, marks] and label.to_int() is some(pick) {
+      rows.get_or_insert(pick, "").add(marks)
+    }
+  }
+
+  rows.values()
+}
+
+fn threading_on(page: Str) -> List<Text> {
+  page.lines()
+    .filter(line => line.starts_with("threading:"))
+    .flat_map(line => line.cut('#').0.trim_prefix("threading:").words().map(word => Text(word)))
+}
+
+test "her floating selvages, and no other ends, are left to weave by hand" (seed: u64)
+    with scenarios {
+  job = made_up_job(seed)
+  with_tool(() => {
+    page = job.page()
+    threading = threading_on(page)
+    expect threading.map(end => end == "f") == job.ends.map(end => end is "f" | "F")
+    expect picture_on(page) == job.picture()
+    expect page.contains("weave it in by hand") == threading.has("f")
+    expect page.contains("pass the shuttle over it") == threading.has("-")
   })
 }

@@ -136,7 +136,7 @@ pub fn parse(text: Str) -> Draft {
 
   if sections.threading.is_empty() { fail BadDraft { line: none, problem: :no_ends } }
   if lifts.is_empty() { fail BadDraft { line: none, problem: :no_picks } }
-  Draft { threading: sections.threading, lifts }
+  Draft { threading: sections.threading, lifts, floating: Set() }
 }
 
 // Writes the threading a few ends to a line, in columns, with a comment that says which they are.
