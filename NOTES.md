@@ -1,15 +1,13 @@
 # Notes
 
 ## Open questions
-- **Should a floating selvage have a mark of its own?** Here it's written `-`, like any end that never
-  rises, so the picture shows it under every pick and the printout says to pass the shuttle over it.
-  If she does just that, it's never woven in. With its own mark, it could be shown as woven by hand.
 - **Should a likely slip of the pen get a warning?** Here a draft may raise a shaft that has no ends, or
   never raise one that has some. So `tieup: 12 23 34 41`, meant as `1+2 2+3 3+4 4+1`, is answered with
   "It fits, on 0 shafts." One mistyped number could likewise make a cloth seem to need fewer shafts.
 
 ## Rules that always hold
-1. Every crossing in my new cloth is the same as in the original, selvages included.
+1. Each of my floating selvages is still a floating selvage, at the same end, and no other end becomes
+   one. Every other crossing in my new cloth is the same as in the original, selvages included.
 2. I'm never told that a pattern won't fit when some threading would do it.
 3. I'm never told that it fits with a threading that needs a shaft or a heddle that I don't have.
 4. No threading gives me the same cloth on fewer shafts, and none that my loom can weave takes fewer
@@ -21,6 +19,8 @@
 - An end goes through one heddle at most, and the ends keep their order. Long-eyed heddles and pick-up
   are out, so they don't count as "some threading".
 - An end that never rises needs no shaft. One that always rises takes one.
+- A floating selvage takes no shaft and no heddle, in any count. Its note follows the threading if there
+  is one, after the note about `-`, which is only printed if the new threading has a `-`.
 - Heddles stay on the shafts where she says they are.
 - A slow search never gives up, and README.md gives the limit.
 - The reduced shafts are numbered in the order that they first appear in the threading.

@@ -24,6 +24,15 @@ pub fn Draft.is_up(self, end: Size, pick: Size) -> Bool {
   place != no_shaft and @lifts[pick].has(place)
 }
 
+// Says whether an end is on no shaft and isn't a floating selvage, and so lies under every pick.
+pub fn Draft.has_loose_end(self) -> Bool {
+  for end, place in @threading {
+    if place == no_shaft and not @floating.has(end) { return true }
+  }
+
+  false
+}
+
 // Counts the shafts that have an end on them.
 pub fn Draft.shafts_used(self) -> Size {
   claim every top: Place {

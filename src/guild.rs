@@ -46,6 +46,6 @@ pub fn reduce(draft: &Draft) -> Draft {
     Draft {
         threading: merged.iter().map(|place| renumber(place).unwrap_or(NO_SHAFT)).collect(),
         lifts: draft.lifts.iter().map(|lift| lift.iter().filter_map(renumber).collect()).collect(),
-        floating: Default::default(),
+        floating: draft.floating.clone(),
     }
 }

@@ -1,21 +1,24 @@
 // Made-up drafts, for the tests of the other modules.
 import random
-import ./draft { Draft, Place, Shaft }
+import ./draft { Draft, Place, Shaft, no_shaft }
 
 pub fn draft_of(threading: List<Place>, lifts: List<List<Shaft>>, floating: [Size] = []) -> Draft {
   Draft { threading, lifts: lifts.map(shafts => Set.of(shafts)), floating: Set.of(floating) }
 }
 
 // A generated draft has only a few shafts, so that ends often share one or rise together.
-pub type FewPlaces = Int where 0 <= it <= 8
+// An end whose place is `floats` is a floating selvage.
+const floats = 9
+pub type FewPlaces = Int where 0 <= it <= floats
 pub type FewShafts = Int where 1 <= it <= 8
 pub data Sketch { threading: List<FewPlaces>, lifts: List<List<FewShafts>> }
 
 pub fn Sketch.draft(self) -> Draft {
+  ends = List.filled_by(@threading.size, end => Size(end))
   Draft {
-    threading: @threading.map(place => Place(place)),
+    threading: @threading.map(place => Place(if place == floats { no_shaft } else { place })),
     lifts: @lifts.map(shafts => Set.of(shafts.map(shaft => Shaft(shaft)))),
-    floating: Set(),
+    floating: Set.of(ends.filter(end => @threading[end] == floats)),
   }
 }
 

@@ -4,7 +4,7 @@ import system { FakeDisk, FakeEnv, FakeLog, FakeStdout }
 import server/scenarios { CommandResult, run_command }
 import ./made_up { Sketch }
 
-// Plain weave on four shafts, with a floating selvage on the left.
+// Plain weave on four shafts, with an end on the left that never rises.
 const plain_weave = "threading: - 1 2 3 4\ntieup: 1+3 2+4\ntreadling: 1 2\n"
 
 fn with_tool(scene: fn()) {
@@ -108,10 +108,9 @@ test "a wide cloth is drawn in panels" with scenarios {
 }
 
 test "the printed draft and picture are both the original cloth" (sketch: Sketch) with scenarios {
-  var original = sketch.draft()
-  original.threading = original.threading.first_items(59) + [1]
+  var original = Sketch { ..sketch, threading: sketch.threading.first_items(59) + [1] }.draft()
   original.lifts.push(Set.of([1]))
-  input = notation.write_threading(original.threading) + notation.write_lift_plan(original.lifts)
+  input = notation.write_threading(original) + notation.write_lift_plan(original.lifts)
 
   with_tool(() => {
     result = run_command("--shafts 8", input: input)
@@ -120,9 +119,11 @@ test "the printed draft and picture are both the original cloth" (sketch: Sketch
     draft_lines =
       lines.filter(line => line.starts_with("threading:") or line.starts_with("liftplan:"))
     printed = notation.parse(draft_lines.join("\n"))
-    picture = lines.last_items(original.lifts.size)
-      .map(line => line.char_list().filter(mark => mark is '█' | '·').map(mark => mark == '█'))
+    picture = lines.last_items(original.lifts.size).map(
+      line => line.char_list().filter(mark => mark is '█' | '·' | '|').map(mark => mark == '█')
+    )
     expect Guild.drawdown(printed) == Guild.drawdown(original)
+    expect printed.floating == original.floating
     expect picture == Guild.drawdown(original)
   })
 }
@@ -291,6 +292,16 @@ test "floating selvages are kept in a draft that doesn't fit" with scenarios {
     """
   with_tool(() => {
     expect run_command("--shafts 8", input: input) == CommandResult { exit_code: 1, stdout: page }
+  })
+}
+
+test "an f is only for the threading" with scenarios {
+  with_tool(() => {
+    expect run_command("--shafts 4", input: "threading: f 1 2 f\nliftplan: 1 f\n")
+      == CommandResult {
+        exit_code: 2,
+        stderr: "rethread: line 2: expected numbers from 1 up, as in 1+3, or - for none, but found 'f'\n",
+      }
   })
 }
 

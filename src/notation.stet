@@ -4,6 +4,7 @@ import ./draft { Draft, Place, Shaft, no_shaft }
 
 // Stands for an end that's on no shaft, or a pick or a treadle that lifts none.
 const nothing = "-"
+const floating_selvage = "f"
 const ends_per_line = 20
 
 type Repeats = Int where 1 <= it <= 9999
@@ -27,7 +28,8 @@ pub data BadDraft { line: Int?, problem: Problem }
 pub fn BadDraft.message(self) -> Text {
   reason = match @problem {
     :unknown_heading => "expected threading:, liftplan:, tieup: or treadling:"
-    :bad_end(word) => "expected one shaft from 1 up, or - for none, but found '{word}'"
+    :bad_end(word) =>
+      "expected one shaft from 1 up, - for none, or f for a floating selvage, but found '{word}'"
     :bad_numbers(word) => "expected numbers from 1 up, as in 1+3, or - for none, but found '{word}'"
     :bad_repeat(word) =>
       "expected a repeat from x1 to x9999 after what it repeats, but found '{word}'"
@@ -74,9 +76,19 @@ data Step { line: Int, treadles: Numbers }
 // What the lines so far have given under each heading.
 type Sections {
   threading: List<Place> = [],
+  floating: Set<Size> = Set(),
   lift_plan: List<Numbers> = [],
   tie_up: List<Numbers> = [],
   treadling: List<Step> = [],
+}
+
+fn Sections.add_end(edit self, word: Str) {
+  if word.equals_no_case_ascii(floating_selvage) {
+    @floating.add(@threading.size)
+    @threading.push(no_shaft)
+  } else {
+    @threading.push(parse_end(word))
+  }
 }
 
 fn Sections.add_line(edit self, line: Int, text: Str) {
@@ -85,7 +97,7 @@ fn Sections.add_line(edit self, line: Int, text: Str) {
   (heading, some(rest)) = content.cut(':') else fail Problem.unknown_heading
 
   match heading.trim().lower_ascii() {
-    "threading" => @threading += repeated_words(rest).map(word => parse_end(word))
+    "threading" => for word in repeated_words(rest) { @add_end(word) }
     "liftplan" => @lift_plan += repeated_words(rest).map(word => parse_numbers(word))
     "tieup" => @tie_up += repeated_words(rest).map(word => parse_numbers(word))
     "treadling" =>
@@ -136,12 +148,14 @@ pub fn parse(text: Str) -> Draft {
 
   if sections.threading.is_empty() { fail BadDraft { line: none, problem: :no_ends } }
   if lifts.is_empty() { fail BadDraft { line: none, problem: :no_picks } }
-  Draft { threading: sections.threading, lifts, floating: Set() }
+  Draft { threading: sections.threading, lifts, floating: sections.floating }
 }
 
 // Writes the threading a few ends to a line, in columns, with a comment that says which they are.
-pub fn write_threading(threading: [Place]) -> Text {
-  words = threading.map(place => if place == no_shaft { Text(nothing) } else { "{place}" })
+pub fn write_threading(draft: Draft) -> Text {
+  var words =
+    draft.threading.map(place => if place == no_shaft { Text(nothing) } else { "{place}" })
+  for end in draft.floating { words[end] = floating_selvage }
   width = words.map(word => word.size).max() else return ""
 
   var rows = List<List<Text>>()

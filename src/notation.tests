@@ -17,6 +17,11 @@ test "a treadling lifts the shafts of all its treadles, wherever the tie-up is g
     == draft_of([1, 2, 3], [[2, 3], [1, 2, 3], [], []])
 }
 
+test "an f in either case is a floating selvage, and can be repeated" {
+  expect parse("threading: - 1\nthreading: f 2 x2\nthreading: F\nliftplan: 1")
+    == draft_of([0, 1, 0, 2, 0, 2, 0], [[1]], floating: [2, 4, 6])
+}
+
 test "a file from Windows is read" {
   expect parse("\u{feff}threading:\t1\r\nliftplan: 1\r\n") == draft_of([1], [[1]])
 }
@@ -27,13 +32,13 @@ fn message_for(text: Str) -> Text {
 }
 
 test "an end needs exactly one shaft" {
-  word = each("0", "1+2", "-1", "+1", "a", "1,2", "9223372036854775808")
+  word = each("0", "1+2", "-1", "+1", "a", "1,2", "ff", "f+1", "9223372036854775808")
   expect message_for("liftplan: 1\nthreading: 1 {word}")
-    == "line 2: expected one shaft from 1 up, or - for none, but found '{word}'"
+    == "line 2: expected one shaft from 1 up, - for none, or f for a floating selvage, but found '{word}'"
 }
 
 test "a pick's numbers are joined by plus signs" {
-  word = each("0", "1+", "+", "1++2", "1+-", "1,2")
+  word = each("0", "1+", "+", "1++2", "1+-", "1,2", "f", "F")
   expect parse("{each("liftplan", "tieup", "treadling")}: {word}") fails BadDraft {
     line: 1,
     problem: :bad_numbers(_),
@@ -65,7 +70,7 @@ test "a draft whose parts don't go together is refused" {
 }
 
 test "a draft is written in columns" {
-  expect write_threading([no_shaft] + List.filled(19, Place(10)) + [Place(2)]) == """
+  expect write_threading(draft_of([no_shaft] + List.filled(19, Place(10)) + [Place(2)], [])) == """
     threading:  - 10 10 10 10 10 10 10 10 10 10 10 10 10 10 10 10 10 10 10  # ends 1 to 20
     threading:  2                                                           # end 21
 
@@ -76,7 +81,7 @@ test "a draft is written in columns" {
 
 test "what's written reads back the same" (sketch: Sketch) {
   draft = sketch.draft()
-  text = write_threading(draft.threading) + write_lift_plan(draft.lifts)
+  text = write_threading(draft) + write_lift_plan(draft.lifts)
   if draft.threading.is_empty() or draft.lifts.is_empty() {
     expect parse(text) fails BadDraft { line: none, .. }
   } else {
@@ -85,7 +90,7 @@ test "what's written reads back the same" (sketch: Sketch) {
 }
 
 test "each line of a threading says which ends it has" {
-  comments = write_threading(List.filled(45, Place(1)))
+  comments = write_threading(draft_of(List.filled(45, Place(1)), []))
     .lines()
     .filter_map(line => line.cut('#').1.map(comment => Text(comment)))
   expect comments == [" ends 1 to 20", " ends 21 to 40", " ends 41 to 45"]

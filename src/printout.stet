@@ -1,6 +1,6 @@
 // The page that the weaver takes to her loom.
 import unicode
-import ./draft { Draft, no_shaft }
+import ./draft { Draft }
 import ./guild { Drawdown }
 import ./loom { Fitting, Loom }
 import ./notation
@@ -8,6 +8,7 @@ import ./notation
 const ends_per_panel = 60
 const warp_on_top = "█"
 const weft_on_top = "·"
+const woven_by_hand = "|"
 
 fn shafts(count: Int) -> Text { count.with_noun("shaft", "shafts") }
 
@@ -38,26 +39,32 @@ fn heddles_needed(draft: Draft) -> Text {
 }
 
 fn threading(draft: Draft) -> Text {
-  var text = "Threading, from left to right\n" + notation.write_threading(draft.threading)
-  if draft.threading.has(no_shaft) {
+  var text = "Threading, from left to right\n" + notation.write_threading(draft)
+  if draft.has_loose_end() {
     text += "An end marked - never rises. Leave it out of the heddles, and pass the shuttle over it.\n"
+  }
+
+  if not draft.floating.is_empty() {
+    text += "An end marked f is a floating selvage, shown as {woven_by_hand} in the cloth.\n"
+    text += "Leave it out of the heddles, and weave it in by hand on every pick.\n"
   }
 
   text
 }
 
 // Draws a wide cloth in panels, one below another, so that no line wraps.
-fn picture(cloth: Drawdown, ends: Size) -> Text {
+fn picture(cloth: Drawdown, ends: Size, floating: Set<Size>) -> Text {
   var text =
     "Cloth, with {warp_on_top} where the warp is on top and {weft_on_top} where the weft is\n"
   label_width = "{cloth.size}".size
   for first in 0..ends by ends_per_panel {
     last = min(first + ends_per_panel, ends)
+    floats = List.filled_by(last - first, at => floating.has(first + at))
     if ends > ends_per_panel { text += "\nEnds {first + 1} to {last}\n" }
     for pick, row in cloth {
       text += "{pick + 1}".pad_start(label_width) + " "
-      for is_up in row[first..last] {
-        text += if is_up { warp_on_top } else { weft_on_top }
+      for at, is_up in row[first..last] {
+        text += if floats[at] { woven_by_hand } else if is_up { warp_on_top } else { weft_on_top }
       }
 
       text += "\n"
@@ -74,6 +81,6 @@ pub fn write(original: Draft, loom: Loom, fitting: Fitting, cloth: Drawdown) -> 
     heddles_needed(draft),
     threading(draft),
     "Lift plan: the shafts to raise\n" + notation.write_lift_plan(draft.lifts),
-    picture(cloth, draft.threading.size),
+    picture(cloth, draft.threading.size, draft.floating),
   ].join("\n")
 }

@@ -39,13 +39,13 @@ type Length = Int where 1 <= it <= 12
 
 test "the panels join up into the whole cloth" (seed: u64, ends: Width, picks: Length) {
   cloth = random_cloth(seed, ends, picks)
-  expect read_picture(picture(cloth, ends), picks) == cloth
+  expect read_picture(picture(cloth, ends, Set()), picks) == cloth
 }
 
 test "the right selvage is drawn, wherever in a panel it falls" {
   ends = each(1, 59, 60, 61, 119, 120, 121, 181)
   cloth: Drawdown = [List.filled_by(ends, end => end == ends - 1)]
-  expect read_picture(picture(cloth, ends), 1) == cloth
+  expect read_picture(picture(cloth, ends, Set()), 1) == cloth
 }
 
 test "the table has a row for each shaft, even an empty one in a gap" {

@@ -145,7 +145,7 @@ pub fn reduce(draft: Draft) -> Draft {
   partition = group_ends(draft)
   lifts = List.filled_by(draft.lifts.size, pick => lift_for(draft, pick, partition.first_ends))
   proof groups_need_shafts(draft, partition)
-  Draft { threading: partition.groups, lifts, floating: Set() }
+  Draft { threading: partition.groups, lifts, floating: draft.floating }
 }
 
 // In any draft of the same cloth, the groups' first ends are on different shafts.

@@ -7,6 +7,7 @@ fn expect_old_and_new_agree(draft: Draft) {
   expect by_splitting.shafts_used() == by_pairs.shafts_used()
   expect Guild.drawdown(by_splitting) == Guild.drawdown(by_pairs)
   expect Guild.drawdown(by_splitting) == Guild.drawdown(draft)
+  expect by_splitting.floating == draft.floating and by_pairs.floating == draft.floating
 }
 
 test "old and new agree on small drafts" (sketch: Sketch) {

@@ -127,7 +127,7 @@ pub fn spread(draft: Draft, duties: [Duty]) -> Draft {
   Draft {
     threading: deal_ends(draft.threading, duties),
     lifts: draft.lifts.map(lift => widen_lift(lift, duties)),
-    floating: Set(),
+    floating: draft.floating,
   }
 }
 
