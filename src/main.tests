@@ -309,9 +309,11 @@ test "an f is only for the threading" with scenarios {
 // is worked out from these, with none of the program's code.
 data Job { ends: List<Text>, tie_up: List<List<Int>>, treadling: List<Int>, options: Text }
 
+const most_shafts = 12
+
 fn made_up_job(seed: u64) -> Job {
   var rng = random.new(seed)
-  highest = rng.between(1, 12)
+  highest = rng.between(1, most_shafts)
   ends = List.filled_by(
     rng.between(1, if rng.chance(0.5) { 8 } else { 130 }),
     _ => match rng.below(12) {
@@ -534,5 +536,40 @@ test "a treadle that's never pressed, or an end marked -, is nothing to warn of"
     """
   with_tool(() => {
     expect run_command("--shafts 2", input: input) == CommandResult { stdout: page }
+  })
+}
+
+// Returns the warnings that she should see, by looking at each shaft in turn.
+fn Job.warnings(self) -> List<Text> {
+  var idle = List<Text>(), empty = List<Text>()
+  for shaft in 1..=most_shafts {
+    has_ends = @ends.has("{shaft}")
+    rises = @treadling.any(treadle => @tie_up[treadle - 1].has(shaft))
+    if has_ends and not rises { idle.push("{shaft}") }
+    if rises and not has_ends { empty.push("{shaft}") }
+  }
+
+  var lines = List<Text>()
+  if idle.size == 1 { lines.push("shaft {idle[0]} has ends but never rises") }
+  if idle.size > 1 {
+    lines.push("shafts {idle.join(", ")} have ends but never rise")
+  }
+
+  if empty.size == 1 { lines.push("shaft {empty[0]} rises but has no ends") }
+  if empty.size > 1 {
+    lines.push("shafts {empty.join(", ")} rise but have no ends")
+  }
+
+  lines.map(line => "Check your draft: {line}.")
+}
+
+test "she's warned of every shaft that only has ends or only rises, and of no other" (seed: u64)
+    with scenarios {
+  job = made_up_job(seed)
+  warnings = job.warnings()
+  with_tool(() => {
+    page = job.page()
+    expect page.lines()[2..].first_items(warnings.size).join("\n") == warnings.join("\n")
+    expect page.count("Check your draft") == warnings.size
   })
 }
