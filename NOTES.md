@@ -1,9 +1,7 @@
 # Notes
 
 ## Open questions
-- **Should a likely slip of the pen get a warning?** Here a draft may raise a shaft that has no ends, or
-  never raise one that has some. So `tieup: 12 23 34 41`, meant as `1+2 2+3 3+4 4+1`, is answered with
-  "It fits, on 0 shafts." One mistyped number could likewise make a cloth seem to need fewer shafts.
+None.
 
 ## Rules that always hold
 1. Each of my floating selvages is still a floating selvage, at the same end, and no other end becomes
@@ -14,6 +12,8 @@
    spare ones.
 5. The guild's old reduction and the new one reach the same shaft count and the same cloth.
 6. I'm never shown a draft unless the guild's code draws the same cloth from it as from mine.
+7. I'm warned of every shaft that has ends but never rises, or rises but has no ends, and of no other
+   shaft.
 
 ## Other rules
 - An end goes through one heddle at most, and the ends keep their order. Long-eyed heddles and pick-up
@@ -29,6 +29,8 @@
   moves onto the shafts with the most heddles, the front ones first in a tie, and may leave gaps.
 - A spread shaft's ends go to its shafts in turn, until one is full.
 - A draft that doesn't fit is still printed, on its fewest shafts and with no spreading.
+- The warnings go directly under "The original uses …", the shafts that never rise first, whether or not
+  the draft fits. They give her own draft's numbers, once each, from the lowest up.
 - The loom's treadles aren't counted, since the result is a lift plan.
 - A draft needs at least one end and one pick. Headings may be in either case.
 - A line, and so a comment, ends at any of Unicode's line endings, such as a bare carriage return.

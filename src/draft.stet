@@ -78,6 +78,10 @@ pub fn Draft.loads(self) -> List<Size> {
 
 pub spec fn Draft.ends_on(self, shaft: Int) -> Int { @threading.count(place => place == shaft) }
 
+pub spec fn Draft.raises(self, shaft: Shaft) -> Bool {
+  any lift in @lifts { lift.has(shaft) }
+}
+
 pub spec fn is_taken(threading: [Place], shaft: Int) -> Bool {
   any place in threading { place == shaft }
 }

@@ -1,9 +1,10 @@
 // The page that the weaver takes to her loom.
 import unicode
-import ./draft { Draft }
+import ./draft { Draft, Shaft }
 import ./guild { Drawdown }
 import ./loom { Fitting, Loom }
 import ./notation
+import ./slips
 
 const ends_per_panel = 60
 const warp_on_top = "█"
@@ -11,6 +12,22 @@ const weft_on_top = "·"
 const woven_by_hand = "|"
 
 fn shafts(count: Int) -> Text { count.with_noun("shaft", "shafts") }
+
+// Says one thing of a single shaft, another of several, and nothing if there are none.
+fn warning(suspects: [Shaft], of_one: Str, of_several: Str) -> Text {
+  numbers = suspects.map(shaft => "{shaft}").join(", ")
+  match suspects.size {
+    0 => ""
+    1 => "Check your draft: shaft {numbers} {of_one}.\n"
+    else => "Check your draft: shafts {numbers} {of_several}.\n"
+  }
+}
+
+fn warnings(original: Draft) -> Text {
+  found = slips.find(original)
+  warning(found.idle, "has ends but never rises", "have ends but never rise")
+    + warning(found.empty, "rises but has no ends", "rise but have no ends")
+}
 
 fn verdict(original: Draft, loom: Loom, fitting: Fitting) -> Text {
   fewest = shafts(fitting.fewest_shafts)
@@ -25,6 +42,7 @@ fn verdict(original: Draft, loom: Loom, fitting: Fitting) -> Text {
 
   var text = "{headline}\n"
   text += "The original uses {shafts(original.shafts_used())}, and your loom has {loom.shafts}.\n"
+  text += warnings(original)
   if fitting.verdict is not :fits {
     text += "Here is the draft for a loom that could weave it.\n"
   }
