@@ -14,6 +14,7 @@ None.
 6. I'm never shown a draft unless the guild's code draws the same cloth from it as from mine.
 7. I'm warned of every shaft that has ends but never rises, or rises but has no ends, and of no other
    shaft.
+8. The printed threading and lift plan, read back in, give the same picture and no warning.
 
 ## Other rules
 - An end goes through one heddle at most, and the ends keep their order. Long-eyed heddles and pick-up

@@ -82,6 +82,11 @@ pub spec fn Draft.raises(self, shaft: Shaft) -> Bool {
   any lift in @lifts { lift.has(shaft) }
 }
 
+// The shafts that rise are just those that have ends, so there's nothing to warn of.
+pub spec fn Draft.has_no_slips(self) -> Bool {
+  every shaft: Shaft { @raises(shaft) == @threading.has(shaft) }
+}
+
 pub spec fn is_taken(threading: [Place], shaft: Int) -> Bool {
   any place in threading { place == shaft }
 }

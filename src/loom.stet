@@ -37,6 +37,7 @@ pub fn Loom.fit(self, original: Draft) -> Fitting {
   claim never panics except ["deep recursion", prelude.Slice.sum, search.running_totals]
 
   claim same_cloth(original, result.draft)
+  claim result.draft.has_no_slips()
   claim if result.verdict is :fits {
     @can_weave(result.draft) and result.draft.lifts_within(@shafts)
   }

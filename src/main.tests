@@ -107,6 +107,12 @@ test "a wide cloth is drawn in panels" with scenarios {
   })
 }
 
+fn draft_on(page: Str) -> Text {
+  page.lines()
+    .filter(line => line.starts_with("threading:") or line.starts_with("liftplan:"))
+    .join("\n")
+}
+
 test "the printed draft and picture are both the original cloth" (sketch: Sketch) with scenarios {
   var original = Sketch { ..sketch, threading: sketch.threading.first_items(59) + [1] }.draft()
   original.lifts.push(Set.of([1]))
@@ -116,9 +122,7 @@ test "the printed draft and picture are both the original cloth" (sketch: Sketch
     result = run_command("--shafts 8", input: input)
     expect result.exit_code == 0
     lines = result.stdout.lines()
-    draft_lines =
-      lines.filter(line => line.starts_with("threading:") or line.starts_with("liftplan:"))
-    printed = notation.parse(draft_lines.join("\n"))
+    printed = notation.parse(draft_on(result.stdout))
     picture = lines.last_items(original.lifts.size).map(
       line => line.char_list().filter(mark => mark is '█' | '·' | '|').map(mark => mark == '█')
     )
@@ -571,5 +575,15 @@ test "she's warned of every shaft that only has ends or only rises, and of no ot
     page = job.page()
     expect page.lines()[2..].first_items(warnings.size).join("\n") == warnings.join("\n")
     expect page.count("Check your draft") == warnings.size
+  })
+}
+
+test "the printed draft, read back in, gives the same picture and no warning" (seed: u64)
+    with scenarios {
+  job = made_up_job(seed)
+  with_tool(() => {
+    again = run_command(job.options, input: draft_on(job.page())).stdout
+    expect picture_on(again) == job.picture()
+    expect not again.contains("Check your draft")
   })
 }

@@ -116,6 +116,7 @@ fn lift_for(draft: Draft, pick: Size, first_ends: [Size]) -> Set<Shaft> {
 // appear in the threading.
 pub fn reduce(draft: Draft) -> Draft {
   claim same_cloth(draft, result)
+  claim result.has_no_slips()
   claim every place in result.threading {
     if place != no_shaft { needs_more_than(draft, place - 1) }
   }
@@ -145,6 +146,10 @@ pub fn reduce(draft: Draft) -> Draft {
   partition = group_ends(draft)
   lifts = List.filled_by(draft.lifts.size, pick => lift_for(draft, pick, partition.first_ends))
   proof groups_need_shafts(draft, partition)
+  prove every shaft in 1..=partition.first_ends.size { partition.groups.has(shaft) } by {
+    prove partition.groups[partition.first_ends[shaft - 1]] == shaft
+  }
+
   Draft { threading: partition.groups, lifts, floating: draft.floating }
 }
 

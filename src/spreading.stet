@@ -1,5 +1,5 @@
 // Spreads the ends of crowded shafts over spare ones, which then rise with them.
-import ./draft { Draft, Place, Shaft, no_shaft, same_cloth, shafts_taken }
+import ./draft { Draft, Place, Shaft, is_taken, no_shaft, same_cloth, shafts_taken }
 
 pub type HeddleCount = Int where it >= 0
 
@@ -97,7 +97,10 @@ spec fn turns_for(turns: Map<Place, Deque<Size>>, source: Place, index: Int) -> 
 }
 
 fn widen_lift(lift: Set<Shaft>, duties: [Duty]) -> Set<Shaft> {
-  claim every shaft in result { shaft <= duties.size }
+  claim every shaft in result {
+    shaft <= duties.size and duties[shaft - 1].source != no_shaft
+  }
+
   claim every index, duty in duties {
     if duty.source != no_shaft { result.has(index + 1) == lift.has(duty.source) }
   }
@@ -124,6 +127,20 @@ pub fn spread(draft: Draft, duties: [Duty]) -> Draft {
     only_duties_are_taken(result.threading, duties, top)
   }
 
+  // A shaft that was given a duty but no ends would rise for nothing.
+  claim every top: Place {
+    if draft.has_no_slips()
+        and top >= duties.size
+        and shafts_on_duty(duties) <= shafts_taken(result.threading, top) {
+      result.has_no_slips()
+    }
+  } by {
+    only_duties_are_taken(result.threading, duties, top)
+    prove every index, duty in duties {
+      if duty.source != no_shaft { is_taken(result.threading, index + 1) }
+    }
+  }
+
   Draft {
     threading: deal_ends(draft.threading, duties),
     lifts: draft.lifts.map(lift => widen_lift(lift, duties)),
@@ -138,6 +155,13 @@ proof fn only_duties_are_taken(threading: [Place], duties: [Duty], top: Int) {
     }
 
   claim shafts_taken(threading, top) <= shafts_on_duty(duties[..min(top, duties.size)])
+
+  // If it takes that many, then no shaft on duty is left empty.
+  claim if shafts_taken(threading, top) == shafts_on_duty(duties[..min(top, duties.size)]) {
+    every index in 0..min(top, duties.size) {
+      if duties[index].source != no_shaft { is_taken(threading, index + 1) }
+    }
+  }
 
   if top > 0 { only_duties_are_taken(threading, duties, top - 1) }
 }
