@@ -17,8 +17,13 @@ grep -qF 'It fits, on 16 shafts.' reduced
 sed -n '/^Cloth/,$p' reduced > cloth
 test "$(grep -c '█\|·' cloth)" -eq $((34 * 2000 + 1))  # 34 panels, and the heading
 
+join_panels() {
+  sed -n '/^Cloth/,$p' |
+    awk '/^ *[0-9]+ / { row[$1] = row[$1] $2 } END { for (p = 1; p in row; p++) print row[p] }'
+}
+
 # Joined up again, the panels are the cloth that awk weaves from the draft.
-awk '/^ *[0-9]+ / { row[$1] = row[$1] $2 } END { for (p = 1; p in row; p++) print row[p] }' cloth > joined
+join_panels < cloth > joined
 awk '$1 == "threading:" { shaft[ends++] = $2 }
 $1 == "liftplan:" {
   split("", is_up)
@@ -44,3 +49,14 @@ for page in even uneven; do
   grep -E '^(threading|liftplan):' "$page" | "$PROGRAM" --shafts 16 > again
   sed -n '/^Cloth/,$p' again | cmp - cloth
 done
+
+# With a floating selvage on each side and a mistyped end, the rest of the cloth stays as it was.
+{ echo 'threading: f'; cat draft; echo 'threading: 99 f'; } > edged
+"$PROGRAM" edged --shafts 24 --heddles 130 > warned
+test "$(grep '^Check' warned)" = 'Check your draft: shaft 99 has ends but never rises.'
+sed 's/.*/|&·|/' joined > edged_cloth
+join_panels < warned | cmp - edged_cloth
+
+grep -E '^(threading|liftplan):' warned | "$PROGRAM" --shafts 16 > again
+test "$(grep -c '^Check' again)" -eq 0
+join_panels < again | cmp - edged_cloth
