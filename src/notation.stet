@@ -4,7 +4,10 @@ import ./draft { Draft, Place, Shaft, no_shaft }
 
 // Stands for an end that's on no shaft, or a pick or a treadle that lifts none.
 const nothing = "-"
+
+// Only a threading can have this, in either case.
 const floating_selvage = "f"
+
 const ends_per_line = 20
 
 type Repeats = Int where 1 <= it <= 9999
