@@ -1,6 +1,7 @@
 // Reads and writes drafts as text. README.md describes the notation.
 import unicode
 import ./draft { Draft, Place, Shaft, no_shaft }
+import ./treadling { Press }
 
 // Stands for an end that's on no shaft, or a pick or a treadle that lifts none.
 const nothing = "-"
@@ -172,12 +173,25 @@ pub fn write_threading(draft: Draft) -> Text {
   unicode.format_table(rows, [:left, :left])
 }
 
-pub fn write_lift_plan(lifts: [Set<Shaft>]) -> Text {
+// Writes a line for each pick or treadle, with a comment that says which it is.
+fn write_numbers(heading: Str, noun: Str, lines: [Numbers]) -> Text {
   var rows = List<List<Text>>()
-  for pick, lift in lifts {
-    shafts = lift.keys().sorted().map(shaft => "{shaft}").join("+")
-    rows.push(["liftplan: {if lift.is_empty() { nothing } else { shafts }}", "# pick {pick + 1}"])
+  for index, numbers in lines {
+    word = numbers.keys().sorted().map(number => "{number}").join("+")
+    rows.push([
+      "{heading}: {if numbers.is_empty() { nothing } else { word }}",
+      "# {noun} {index + 1}",
+    ])
   }
 
   unicode.format_table(rows, [:left, :left])
+}
+
+pub fn write_lift_plan(lifts: [Set<Shaft>]) -> Text { write_numbers("liftplan", "pick", lifts) }
+
+pub fn write_tie_up(tie_up: [Set<Shaft>]) -> Text { write_numbers("tieup", "treadle", tie_up) }
+
+pub fn write_treadling(presses: [Press]) -> Text {
+  lines = presses.map(press => Set.of(press.map(treadle => Shaft(treadle + 1))))
+  write_numbers("treadling", "pick", lines)
 }
