@@ -4,6 +4,9 @@
 // Shafts are numbered from 1, as on a loom.
 pub type Shaft = Int where it >= 1
 
+// How many of something a loom has.
+pub type Count = Int where it >= 1, "has to be 1 or more"
+
 // Where an end is threaded: a shaft, or `no_shaft`.
 pub type Place = Int where it >= 0
 

@@ -1,11 +1,9 @@
 // Decides whether a draft fits a weaver's loom, and how.
-import ./draft { Draft, needs_more_than, same_cloth, shafts_taken }
+import ./draft { Count, Draft, needs_more_than, same_cloth, shafts_taken }
 import ./reduction
 import ./sharing
 import ./shortage { duties_of }
 import ./spreading { HeddleCount, shafts_on_duty }
-
-pub type Count = Int where it >= 1, "has to be 1 or more"
 
 pub type Heddles = plenty | on_each_shaft(Count) | by_shaft(List<HeddleCount>)
 

@@ -4,9 +4,9 @@
 import cli
 import io
 import system
-import ./draft { Draft }
+import ./draft { Count, Draft }
 import ./guild { Drawdown, Guild }
-import ./loom { Count, Heddles, Loom }
+import ./loom { Heddles, Loom }
 import ./notation
 import ./printout
 import ./spreading { HeddleCount }
