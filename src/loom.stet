@@ -4,19 +4,23 @@ import ./reduction
 import ./sharing
 import ./shortage { duties_of }
 import ./spreading { HeddleCount, shafts_on_duty }
+import ./treadles { Treadles }
+import ./treadling { Treadling }
 
 pub type Heddles = plenty | on_each_shaft(Count) | by_shaft(List<HeddleCount>)
 
-pub data Loom { shafts: Count, heddles: Heddles }
+// If its treadles aren't given, it's woven from a lift plan.
+pub data Loom { shafts: Count, heddles: Heddles, treadles: Treadles? = none }
   where if heddles is :by_shaft(counts) { counts.size == shafts }
 
-pub type Verdict = fits | too_few_shafts | too_few_heddles
+pub type Verdict = fits | too_few_shafts | too_few_heddles | too_few_treadles(sheds: Size)
 
 // The new draft. If it doesn't fit, it's on the fewest shafts that any loom would need.
 pub data Fitting {
   verdict: Verdict,
   draft: Draft,
-  fewest_shafts: Size,  // what the cloth needs when there are plenty of heddles
+  fewest_shafts: Size,           // what the cloth needs when there are plenty of heddles
+  treadling: Treadling? = none,  // if it fits a loom whose treadles are given
 }
 
 // The draft needs no shaft and no heddle that the loom doesn't have.
@@ -29,6 +33,29 @@ spec fn Loom.can_weave(self, draft: Draft) -> Bool {
 }
 
 pub fn Loom.fit(self, original: Draft) -> Fitting {
+  threaded = @thread(original)
+  treadles = @treadles else return threaded
+  if threaded.verdict is not :fits { return threaded }
+
+  // Spreading makes no difference to the treadles, and the search is quicker without it.
+  reduced = reduction.reduce(original)
+  match treadles.plan(reduced) {
+    :too_many_sheds(sheds) => Fitting {
+      ..threaded,
+      verdict: :too_few_treadles(sheds),
+      draft: reduced,
+    }
+    :presses(presses) => {
+      treadling = Treadling.of(presses, threaded.draft.lifts)
+
+      // The guild's code checks this draft, so it has to have what the treadles really raise.
+      Fitting { ..threaded, draft: Draft { ..threaded.draft, lifts: treadling.lifts() }, treadling }
+    }
+  }
+}
+
+// Fits the draft to the loom's shafts and heddles, and leaves its treadles out of it.
+fn Loom.thread(self, original: Draft) -> Fitting {
   // She always gets an answer, unless the stack runs out or a sum overflows. That would take far
   // more shafts than any loom has.
   claim terminates

@@ -1,4 +1,4 @@
-// rethread [DRAFT] --shafts N [--heddles N[,N...]]
+// rethread [DRAFT] --shafts N [--heddles N[,N...]] [--treadles N]
 //
 // Reads a draft, fits it to the loom, has the guild's code check the cloth, and prints the result.
 import cli
@@ -10,16 +10,18 @@ import ./loom { Heddles, Loom }
 import ./notation
 import ./printout
 import ./spreading { HeddleCount }
+import ./treadles { Treadles }
 
 // Rethreads a weaving draft onto the fewest shafts that give the same cloth.
 data Options {
   draft: cli.File?,  // the draft to read, in place of standard input
   shafts: Count,     // how many shafts your loom has
   heddles: Text?,    // how many heddles each shaft has, as in 100, or 150,150,80,80 from shaft 1
+  treadles: Count?,  // how many treadles it has, to get a tie-up in place of a lift plan
 }
 
 Options is cli.Cli {
-  draft as "DRAFT", shafts as "-s --shafts N", heddles as "--heddles N"
+  draft as "DRAFT", shafts as "-s --shafts N", heddles as "--heddles N", treadles as "--treadles N"
 }
 
 const exit_fits = 0
@@ -41,12 +43,13 @@ fn parse_heddles(text: Str, shafts: Count) -> Heddles? {
 }
 
 fn Options.loom(self) -> Loom {
-  text = @heddles else return Loom { shafts: @shafts, heddles: :plenty }
+  treadles = @treadles.map(count => Treadles { count })
+  text = @heddles else return Loom { shafts: @shafts, heddles: :plenty, treadles }
   heddles = parse_heddles(text, @shafts) else fail Failure.bad_input(
     "--heddles takes one number from 1 up, or a number for each shaft with commas between"
   )
 
-  Loom { shafts: @shafts, heddles }
+  Loom { shafts: @shafts, heddles, treadles }
 }
 
 fn read_draft(file: cli.File?) -> Draft {

@@ -587,3 +587,183 @@ test "the printed draft, read back in, gives the same picture and no warning" (s
     expect not again.contains("Check your draft")
   })
 }
+
+test "with treadles enough, a tie-up and a treadling take the lift plan's place" with scenarios {
+  input = """
+    threading: f 1 2 3 4 5 6 7 8 f
+    tieup: 1+2+5+6 2+3+6+7 3+4+7+8 1+4+5+8 1+2+5+6+9 1+3+5+7
+    treadling: 3 4 1 2 - 5 4
+    """
+  page = """
+    It fits, on 4 shafts.
+    Treadles used: 4 of 4. Picks that take two feet: 0 of 7.
+    The original uses 8 shafts, and your loom has 4.
+    Check your draft: shaft 9 rises but has no ends.
+
+    Shaft  Heddles needed
+        1               2
+        2               2
+        3               2
+        4               2
+
+    Threading, from left to right
+    threading: f 1 2 3 4 1 2 3 4 f  # ends 1 to 10
+    An end marked f is a floating selvage, shown as | in the cloth.
+    Leave it out of the heddles, and weave it in by hand on every pick.
+
+    Tie-up: the shafts that each treadle raises
+    tieup: 3+4  # treadle 1
+    tieup: 1+4  # treadle 2
+    tieup: 1+2  # treadle 3
+    tieup: 2+3  # treadle 4
+
+    Treadling: the treadles to press
+    treadling: 1  # pick 1
+    treadling: 2  # pick 2
+    treadling: 3  # pick 3
+    treadling: 4  # pick 4
+    treadling: -  # pick 5
+    treadling: 3  # pick 6
+    treadling: 2  # pick 7
+
+    Cloth, with █ where the warp is on top and · where the weft is
+    1 |··██··██|
+    2 |█··██··█|
+    3 |██··██··|
+    4 |·██··██·|
+    5 |········|
+    6 |██··██··|
+    7 |█··██··█|
+
+    """
+  with_tool(() => {
+    expect run_command("--shafts 4 --treadles 4", input: input) == CommandResult { stdout: page }
+  })
+}
+
+test "with too few treadles, the draft has a lift plan and no spreading" with scenarios {
+  input = """
+    threading: 1 2 3 4 1 2 1 2
+    liftplan: 1+2 2+3 3+4 1+4
+    liftplan: 1+3 2+4 x2
+    liftplan: 1 2 3 4
+    """
+  page = """
+    It won't fit: there are too few treadles for its 10 different sheds, however they're tied.
+    The original uses 4 shafts, and your loom has 6.
+    Here is the draft for a loom that could weave it.
+
+    Shaft  Heddles needed
+        1               3
+        2               3
+        3               1
+        4               1
+
+    Threading, from left to right
+    threading: 1 2 3 4 1 2 1 2  # ends 1 to 8
+
+    Lift plan: the shafts to raise
+    liftplan: 1+2  # pick 1
+    liftplan: 2+3  # pick 2
+    liftplan: 3+4  # pick 3
+    liftplan: 1+4  # pick 4
+    liftplan: 1+3  # pick 5
+    liftplan: 2+4  # pick 6
+    liftplan: 1+3  # pick 7
+    liftplan: 2+4  # pick 8
+    liftplan: 1    # pick 9
+    liftplan: 2    # pick 10
+    liftplan: 3    # pick 11
+    liftplan: 4    # pick 12
+
+    Cloth, with █ where the warp is on top and · where the weft is
+     1 ██··████
+     2 ·██··█·█
+     3 ··██····
+     4 █··██·█·
+     5 █·█·█·█·
+     6 ·█·█·█·█
+     7 █·█·█·█·
+     8 ·█·█·█·█
+     9 █···█·█·
+    10 ·█···█·█
+    11 ··█·····
+    12 ···█····
+
+    """
+  with_tool(() => {
+    expect run_command("--shafts 6 --heddles 2 --treadles 6", input: input)
+      == CommandResult { exit_code: 1, stdout: page }
+  })
+}
+
+test "too few heddles is reported before too few treadles" with scenarios {
+  input = """
+    threading: 1 2 3 4 1 2 1 2
+    liftplan: 1+2 2+3 3+4 1+4
+    liftplan: 1+3 2+4 x2
+    liftplan: 1 2 3 4
+    """
+  page = """
+    It won't fit: 4 shafts would do, but there are too few heddles, however it's spread.
+    The original uses 4 shafts, and your loom has 4.
+    Here is the draft for a loom that could weave it.
+
+    Shaft  Heddles needed
+        1               3
+        2               3
+        3               1
+        4               1
+
+    Threading, from left to right
+    threading: 1 2 3 4 1 2 1 2  # ends 1 to 8
+
+    Lift plan: the shafts to raise
+    liftplan: 1+2  # pick 1
+    liftplan: 2+3  # pick 2
+    liftplan: 3+4  # pick 3
+    liftplan: 1+4  # pick 4
+    liftplan: 1+3  # pick 5
+    liftplan: 2+4  # pick 6
+    liftplan: 1+3  # pick 7
+    liftplan: 2+4  # pick 8
+    liftplan: 1    # pick 9
+    liftplan: 2    # pick 10
+    liftplan: 3    # pick 11
+    liftplan: 4    # pick 12
+
+    Cloth, with █ where the warp is on top and · where the weft is
+     1 ██··████
+     2 ·██··█·█
+     3 ··██····
+     4 █··██·█·
+     5 █·█·█·█·
+     6 ·█·█·█·█
+     7 █·█·█·█·
+     8 ·█·█·█·█
+     9 █···█·█·
+    10 ·█···█·█
+    11 ··█·····
+    12 ···█····
+
+    """
+  with_tool(() => {
+    expect run_command("--shafts 4 --heddles 2 --treadles 2", input: input)
+      == CommandResult { exit_code: 1, stdout: page }
+  })
+}
+
+test "too few shafts is reported just as it is without treadles" with scenarios {
+  with_tool(() => {
+    expect run_command("plain --shafts 1 --treadles {each(1, 2)}")
+      == run_command("plain --shafts 1")
+  })
+}
+
+test "if no treadle is used, the tie-up is its heading alone" with scenarios {
+  with_tool(() => {
+    page = run_command("--shafts 1 --treadles 1", input: "threading: 1\nliftplan: - -").stdout
+    expect page.lines()[1] == "Treadles used: 0 of 1. Picks that take two feet: 0 of 2."
+    expect page.contains("each treadle raises\n\nTreadling: the treadles to press\ntreadling: -  #")
+  })
+}

@@ -38,9 +38,15 @@ fn verdict(original: Draft, loom: Loom, fitting: Fitting) -> Text {
     :too_few_shafts => "It won't fit: this cloth needs {fewest}, however it's threaded."
     :too_few_heddles =>
       "It won't fit: {fewest} would do, but there are too few heddles, however it's spread."
+    :too_few_treadles(sheds) => "It won't fit: there are too few treadles for its {sheds} different sheds, however they're tied."
   }
 
   var text = "{headline}\n"
+  if fitting.treadling is some(treadling) and loom.treadles is some(treadles) {
+    text += "Treadles used: {treadling.tie_up.size} of {treadles.count}. "
+    text += "Picks that take two feet: {treadling.two_footed_picks()} of {treadling.presses.size}.\n"
+  }
+
   text += "The original uses {shafts(original.shafts_used())}, and your loom has {loom.shafts}.\n"
   text += warnings(original)
   if fitting.verdict is not :fits {
@@ -68,6 +74,16 @@ fn threading(draft: Draft) -> Text {
   }
 
   text
+}
+
+fn lifting(fitting: Fitting) -> Text {
+  treadling = fitting.treadling
+    else return "Lift plan: the shafts to raise\n" + notation.write_lift_plan(fitting.draft.lifts)
+
+  "Tie-up: the shafts that each treadle raises\n"
+    + notation.write_tie_up(treadling.tie_up)
+    + "\nTreadling: the treadles to press\n"
+    + notation.write_treadling(treadling.presses)
 }
 
 // Draws a wide cloth in panels, one below another, so that no line wraps.
@@ -98,7 +114,7 @@ pub fn write(original: Draft, loom: Loom, fitting: Fitting, cloth: Drawdown) -> 
     verdict(original, loom, fitting),
     heddles_needed(draft),
     threading(draft),
-    "Lift plan: the shafts to raise\n" + notation.write_lift_plan(draft.lifts),
+    lifting(fitting),
     picture(cloth, draft.threading.size, draft.floating),
   ].join("\n")
 }
