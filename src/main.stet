@@ -1,4 +1,4 @@
-// rethread [DRAFT] --shafts N [--heddles N[,N...]] [--treadles N]
+// rethread [DRAFT] --shafts N [--heddles N[,N...]] [--treadles N [--feet 1|2]]
 //
 // Reads a draft, fits it to the loom, has the guild's code check the cloth, and prints the result.
 import cli
@@ -10,7 +10,7 @@ import ./loom { Heddles, Loom }
 import ./notation
 import ./printout
 import ./spreading { HeddleCount }
-import ./treadles { Treadles }
+import ./treadles { Feet, Treadles }
 
 // Rethreads a weaving draft onto the fewest shafts that give the same cloth.
 data Options {
@@ -18,10 +18,15 @@ data Options {
   shafts: Count,     // how many shafts your loom has
   heddles: Text?,    // how many heddles each shaft has, as in 100, or 150,150,80,80 from shaft 1
   treadles: Count?,  // how many treadles it has, to get a tie-up in place of a lift plan
-}
+  feet: Feet?,       // how many treadles you can press at once, which is 2 unless you say 1
+} where feet is none or treadles is not none, "--feet needs --treadles"
 
 Options is cli.Cli {
-  draft as "DRAFT", shafts as "-s --shafts N", heddles as "--heddles N", treadles as "--treadles N"
+  draft as "DRAFT",
+  shafts as "-s --shafts N",
+  heddles as "--heddles N",
+  treadles as "--treadles N",
+  feet as "--feet N"
 }
 
 const exit_fits = 0
@@ -43,7 +48,7 @@ fn parse_heddles(text: Str, shafts: Count) -> Heddles? {
 }
 
 fn Options.loom(self) -> Loom {
-  treadles = @treadles.map(count => Treadles { count })
+  treadles = @treadles.map(count => Treadles { count, feet: @feet else 2 })
   text = @heddles else return Loom { shafts: @shafts, heddles: :plenty, treadles }
   heddles = parse_heddles(text, @shafts) else fail Failure.bad_input(
     "--heddles takes one number from 1 up, or a number for each shaft with commas between"

@@ -637,7 +637,8 @@ test "with treadles enough, a tie-up and a treadling take the lift plan's place"
 
     """
   with_tool(() => {
-    expect run_command("--shafts 4 --treadles 4", input: input) == CommandResult { stdout: page }
+    expect run_command("--shafts 4 --treadles 4 --feet 1", input: input)
+      == CommandResult { stdout: page }
   })
 }
 
@@ -692,7 +693,7 @@ test "with too few treadles, the draft has a lift plan and no spreading" with sc
 
     """
   with_tool(() => {
-    expect run_command("--shafts 6 --heddles 2 --treadles 6", input: input)
+    expect run_command("--shafts 6 --heddles 2 --treadles 6 --feet 1", input: input)
       == CommandResult { exit_code: 1, stdout: page }
   })
 }
@@ -765,5 +766,310 @@ test "if no treadle is used, the tie-up is its heading alone" with scenarios {
     page = run_command("--shafts 1 --treadles 1", input: "threading: 1\nliftplan: - -").stdout
     expect page.lines()[1] == "Treadles used: 0 of 1. Picks that take two feet: 0 of 2."
     expect page.contains("each treadle raises\n\nTreadling: the treadles to press\ntreadling: -  #")
+  })
+}
+
+test "summer and winter gets a skeleton tie-up" with scenarios {
+  input = """
+    # Summer and winter, in six blocks.
+    threading: 1 3 2 3 1 4 2 4 1 5 2 5 1 6 2 6 1 7 2 7 1 8 2 8
+    liftplan: 1+2 1+3+4 3+4+5+6+7+8 2+3+4
+    liftplan: 1+2 1+4+5 3+4+5+6+7+8 2+4+5
+    liftplan: 1+2 1+5+6 3+4+5+6+7+8 2+5+6
+    liftplan: 1+2 1+6+7 3+4+5+6+7+8 2+6+7
+    liftplan: 1+2 1+7+8 3+4+5+6+7+8 2+7+8
+    liftplan: 1+2 1+3+8 3+4+5+6+7+8 2+3+8
+    """
+  page = """
+    It fits, on 8 shafts.
+    Treadles used: 10 of 10. Picks that take two feet: 12 of 24.
+    The original uses 8 shafts, and your loom has 8.
+
+    Shaft  Heddles needed
+        1               6
+        2               2
+        3               6
+        4               2
+        5               2
+        6               2
+        7               2
+        8               2
+
+    Threading, from left to right
+    threading: 1 2 3 2 1 4 3 4 1 5 3 5 1 6 3 6 1 7 3 7  # ends 1 to 20
+    threading: 1 8 3 8                                  # ends 21 to 24
+
+    Tie-up: the shafts that each treadle raises
+    tieup: 1+3          # treadle 1
+    tieup: 1            # treadle 2
+    tieup: 2+4          # treadle 3
+    tieup: 2+4+5+6+7+8  # treadle 4
+    tieup: 3            # treadle 5
+    tieup: 4+5          # treadle 6
+    tieup: 5+6          # treadle 7
+    tieup: 6+7          # treadle 8
+    tieup: 7+8          # treadle 9
+    tieup: 2+8          # treadle 10
+
+    Treadling: the treadles to press
+    treadling: 1     # pick 1
+    treadling: 2+3   # pick 2
+    treadling: 4     # pick 3
+    treadling: 3+5   # pick 4
+    treadling: 1     # pick 5
+    treadling: 2+6   # pick 6
+    treadling: 4     # pick 7
+    treadling: 5+6   # pick 8
+    treadling: 1     # pick 9
+    treadling: 2+7   # pick 10
+    treadling: 4     # pick 11
+    treadling: 5+7   # pick 12
+    treadling: 1     # pick 13
+    treadling: 2+8   # pick 14
+    treadling: 4     # pick 15
+    treadling: 5+8   # pick 16
+    treadling: 1     # pick 17
+    treadling: 2+9   # pick 18
+    treadling: 4     # pick 19
+    treadling: 5+9   # pick 20
+    treadling: 1     # pick 21
+    treadling: 2+10  # pick 22
+    treadling: 4     # pick 23
+    treadling: 5+10  # pick 24
+
+    Cloth, with █ where the warp is on top and · where the weft is
+     1 █·█·█·█·█·█·█·█·█·█·█·█·
+     2 ██·███·██···█···█···█···
+     3 ·█·█·█·█·█·█·█·█·█·█·█·█
+     4 ·███·███··█···█···█···█·
+     5 █·█·█·█·█·█·█·█·█·█·█·█·
+     6 █···██·███·██···█···█···
+     7 ·█·█·█·█·█·█·█·█·█·█·█·█
+     8 ··█··███·███··█···█···█·
+     9 █·█·█·█·█·█·█·█·█·█·█·█·
+    10 █···█···██·███·██···█···
+    11 ·█·█·█·█·█·█·█·█·█·█·█·█
+    12 ··█···█··███·███··█···█·
+    13 █·█·█·█·█·█·█·█·█·█·█·█·
+    14 █···█···█···██·███·██···
+    15 ·█·█·█·█·█·█·█·█·█·█·█·█
+    16 ··█···█···█··███·███··█·
+    17 █·█·█·█·█·█·█·█·█·█·█·█·
+    18 █···█···█···█···██·███·█
+    19 ·█·█·█·█·█·█·█·█·█·█·█·█
+    20 ··█···█···█···█··███·███
+    21 █·█·█·█·█·█·█·█·█·█·█·█·
+    22 ██·██···█···█···█···██·█
+    23 ·█·█·█·█·█·█·█·█·█·█·█·█
+    24 ·███··█···█···█···█··███
+
+    """
+  with_tool(() => {
+    expect run_command("--shafts 8 --treadles 10", input: input) == CommandResult { stdout: page }
+  })
+}
+
+test "the shed with the most picks gets a treadle to itself" with scenarios {
+  input = """
+    threading: 1 2 3 4 x2
+    liftplan: 3+4 1+3 1+2+4 1 2
+    liftplan: 1+2 x4
+    """
+  page = """
+    It fits, on 4 shafts.
+    Treadles used: 5 of 5. Picks that take two feet: 3 of 9.
+    The original uses 4 shafts, and your loom has 4.
+
+    Shaft  Heddles needed
+        1               2
+        2               2
+        3               2
+        4               2
+
+    Threading, from left to right
+    threading: 1 2 3 4 1 2 3 4  # ends 1 to 8
+
+    Tie-up: the shafts that each treadle raises
+    tieup: 3    # treadle 1
+    tieup: 4    # treadle 2
+    tieup: 1    # treadle 3
+    tieup: 1+2  # treadle 4
+    tieup: 2    # treadle 5
+
+    Treadling: the treadles to press
+    treadling: 1+2  # pick 1
+    treadling: 1+3  # pick 2
+    treadling: 2+4  # pick 3
+    treadling: 3    # pick 4
+    treadling: 5    # pick 5
+    treadling: 4    # pick 6
+    treadling: 4    # pick 7
+    treadling: 4    # pick 8
+    treadling: 4    # pick 9
+
+    Cloth, with █ where the warp is on top and · where the weft is
+    1 ··██··██
+    2 █·█·█·█·
+    3 ██·███·█
+    4 █···█···
+    5 ·█···█··
+    6 ██··██··
+    7 ██··██··
+    8 ██··██··
+    9 ██··██··
+
+    """
+  with_tool(() => {
+    expect run_command("--shafts 4 --treadles 5 --feet 2", input: input)
+      == CommandResult { stdout: page }
+  })
+}
+
+test "the shafts that share a spread shaft's ends are tied alike" with scenarios {
+  input = """
+    threading: 1 2 3 4 1 2 1 2
+    liftplan: 1+2 2+3 3+4 1+4
+    liftplan: 1+3 2+4 x2
+    liftplan: 1 2 3 4
+    """
+  page = """
+    It fits, on 6 shafts: 4 for the cloth, and 2 more to have enough heddles.
+    Treadles used: 6 of 6. Picks that take two feet: 4 of 12.
+    The original uses 4 shafts, and your loom has 6.
+
+    Shaft  Heddles needed
+        1               2
+        2               2
+        3               1
+        4               1
+        5               1
+        6               1
+
+    Threading, from left to right
+    threading: 1 2 3 4 5 6 1 2  # ends 1 to 8
+
+    Tie-up: the shafts that each treadle raises
+    tieup: 1+5    # treadle 1
+    tieup: 2+6    # treadle 2
+    tieup: 3      # treadle 3
+    tieup: 4      # treadle 4
+    tieup: 1+3+5  # treadle 5
+    tieup: 2+4+6  # treadle 6
+
+    Treadling: the treadles to press
+    treadling: 1+2  # pick 1
+    treadling: 2+3  # pick 2
+    treadling: 3+4  # pick 3
+    treadling: 1+4  # pick 4
+    treadling: 5    # pick 5
+    treadling: 6    # pick 6
+    treadling: 5    # pick 7
+    treadling: 6    # pick 8
+    treadling: 1    # pick 9
+    treadling: 2    # pick 10
+    treadling: 3    # pick 11
+    treadling: 4    # pick 12
+
+    Cloth, with █ where the warp is on top and · where the weft is
+     1 ██··████
+     2 ·██··█·█
+     3 ··██····
+     4 █··██·█·
+     5 █·█·█·█·
+     6 ·█·█·█·█
+     7 █·█·█·█·
+     8 ·█·█·█·█
+     9 █···█·█·
+    10 ·█···█·█
+    11 ··█·····
+    12 ···█····
+
+    """
+  with_tool(() => {
+    expect run_command("--shafts 6 --heddles 2 --treadles 6", input: input)
+      == CommandResult { stdout: page }
+  })
+}
+
+test "two feet may not be enough" with scenarios {
+  input = """
+    threading: 1 2 3 4 x3
+    liftplan: 1+3 2+4 x2
+    liftplan: 1+2 2+3 3+4 1+4
+    liftplan: 1 2 3 4
+    liftplan: 1+2+3 2+3+4 1+3+4 1+2+4
+    """
+  page = """
+    It won't fit: there are too few treadles for its 14 different sheds, however they're tied.
+    The original uses 4 shafts, and your loom has 4.
+    Here is the draft for a loom that could weave it.
+
+    Shaft  Heddles needed
+        1               3
+        2               3
+        3               3
+        4               3
+
+    Threading, from left to right
+    threading: 1 2 3 4 1 2 3 4 1 2 3 4  # ends 1 to 12
+
+    Lift plan: the shafts to raise
+    liftplan: 1+3    # pick 1
+    liftplan: 2+4    # pick 2
+    liftplan: 1+3    # pick 3
+    liftplan: 2+4    # pick 4
+    liftplan: 1+2    # pick 5
+    liftplan: 2+3    # pick 6
+    liftplan: 3+4    # pick 7
+    liftplan: 1+4    # pick 8
+    liftplan: 1      # pick 9
+    liftplan: 2      # pick 10
+    liftplan: 3      # pick 11
+    liftplan: 4      # pick 12
+    liftplan: 1+2+3  # pick 13
+    liftplan: 2+3+4  # pick 14
+    liftplan: 1+3+4  # pick 15
+    liftplan: 1+2+4  # pick 16
+
+    Cloth, with █ where the warp is on top and · where the weft is
+     1 █·█·█·█·█·█·
+     2 ·█·█·█·█·█·█
+     3 █·█·█·█·█·█·
+     4 ·█·█·█·█·█·█
+     5 ██··██··██··
+     6 ·██··██··██·
+     7 ··██··██··██
+     8 █··██··██··█
+     9 █···█···█···
+    10 ·█···█···█··
+    11 ··█···█···█·
+    12 ···█···█···█
+    13 ███·███·███·
+    14 ·███·███·███
+    15 █·███·███·██
+    16 ██·███·███·█
+
+    """
+  with_tool(() => {
+    expect run_command("--shafts 4 --treadles 5", input: input)
+      == CommandResult { exit_code: 1, stdout: page }
+  })
+}
+
+test "treadles or feet that don't describe the loom are refused" with scenarios {
+  with_tool(() => {
+    mistake = each(
+      "--treadles=0",
+      "--treadles=-1",
+      "--treadles=ten",
+      "--treadles=4 --feet=0",
+      "--treadles=4 --feet=3",
+      "--feet=1",
+      "--feet=2",
+    )
+    result = run_command("plain --shafts 4 {mistake}")
+    expect result.exit_code == 2 and result.stdout == ""
+    expect result.stderr.lines()[0]
+      .contains(if mistake.contains(" ") { "--feet" } else { "--treadles" })
   })
 }

@@ -29,8 +29,22 @@ pub fn different_sheds(rows: [Row]) -> List<Shed> {
   sheds.sorted_by(shed => -shed.picks)
 }
 
-// Returns the treadles that raise just the row's shafts.
+fn make_together(one: [Bool], other: [Bool], row: [Bool]) -> Bool {
+  one.size == row.size
+    and other.size == row.size
+    and every shaft, rises in row { rises == (one[shaft] or other[shaft]) }
+}
+
+// Returns the fewest treadles that raise just the row's shafts, or none if two won't do it.
 pub fn press_for(row: [Bool], tie_up: [Row]) -> Press? {
   if not row.has(true) { return [] }
-  [try tie_up.find_where(ties => ties == row)]
+  if tie_up.find_where(ties => ties == row) is some(treadle) { return [treadle] }
+
+  for second in 0..tie_up.size {
+    for first in 0..second {
+      if make_together(tie_up[first], tie_up[second], row) { return [first, second] }
+    }
+  }
+
+  none
 }

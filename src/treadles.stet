@@ -1,9 +1,14 @@
 // Chooses the treadles that each pick presses.
+import ./by_shed
 import ./draft { Count, Draft }
-import ./sheds { different_sheds, press_for, row_of }
+import ./sheds { Shed, TieUp, different_sheds, press_for, row_of }
 import ./treadling { Press }
+import ./tying { Task }
 
-pub data Treadles { count: Count }
+// How many treadles she can press at once.
+pub type Feet = Int where 1 <= it <= 2, "has to be 1 or 2"
+
+pub data Treadles { count: Count, feet: Feet }
 
 pub type Footwork = presses(List<Press>) | too_many_sheds(Size)
 
@@ -11,8 +16,13 @@ pub fn Treadles.plan(self, draft: Draft) -> Footwork {
   shafts = draft.highest_shaft()
   rows = draft.lifts.map(lift => row_of(lift, shafts))
   sheds = different_sheds(rows)
-  if sheds.size > @count { return :too_many_sheds(sheds.size) }
-
-  tie_up = sheds.map(shed => shed.row)
+  tie_up = @best_tie_up(sheds, shafts) else return :too_many_sheds(sheds.size)
   :presses(rows.map(row => press_for(row, tie_up) else panic("the tie-up makes every shed")))
+}
+
+fn Treadles.best_tie_up(self, sheds: [Shed], shafts: Size) -> TieUp? {
+  if sheds.size <= @count { return sheds.map(shed => shed.row) }
+  if @feet == 1 { return none }
+
+  by_shed.search(Task { sheds, shafts, treadles: @count })
 }
