@@ -1,4 +1,5 @@
 // Chooses the treadles that each pick presses.
+import ./by_shaft
 import ./by_shed
 import ./draft { Count, Draft }
 import ./sheds { Shed, TieUp, different_sheds, press_for, row_of }
@@ -24,5 +25,9 @@ fn Treadles.best_tie_up(self, sheds: [Shed], shafts: Size) -> TieUp? {
   if sheds.size <= @count { return sheds.map(shed => shed.row) }
   if @feet == 1 { return none }
 
-  by_shed.search(Task { sheds, shafts, treadles: @count })
+  // Each shed needs a treadle or a pair of them that no other has.
+  if i128(@count) * (@count + 1) < 2 * sheds.size { return none }
+
+  task = Task { sheds, shafts, treadles: @count }
+  if @count <= by_shaft.most_treadles { by_shaft.search(task) } else { by_shed.search(task) }
 }

@@ -1,7 +1,8 @@
 // What a search for a tie-up is asked, and the best answer that it has so far.
 import ./sheds { Row, Shed, TieUp, press_for }
 
-// To make every shed with this many treadles, so that as few picks as possible take two feet.
+// To make every shed with this many treadles, so that as few picks as possible take two feet. The
+// sheds are listed from the one with the most picks down.
 pub data Task { sheds: List<Shed>, shafts: Size, treadles: Size }
   where every shed in sheds { shed.row.size == shafts }
 

@@ -1,0 +1,43 @@
+import random
+import ./by_shed
+import ./sheds { Row, different_sheds, press_for }
+
+// Makes up a task that's near the edge of what fits. Most of its sheds come from a hidden tie-up.
+fn made_up_task(seed: u64, shafts: Size, treadles: Size) -> Task {
+  var rng = random.new(seed)
+  density = 0.2 + 0.4 * rng.float()
+  hidden =
+    List.filled_by(treadles + rng.below(2), _ => List.filled_by(shafts, _ => rng.chance(density)))
+
+  var rows = List<Row>()
+  for _ in 0..rng.between(treadles, 3 * treadles) {
+    (one, other) = (rng.below(hidden.size), rng.below(hidden.size))
+    row = List.filled_by(shafts, at => hidden[one][at] or hidden[other][at])
+    rows.grow_by(rng.between(1, 9), row)
+  }
+
+  Task { sheds: different_sheds(rows), shafts, treadles }
+}
+
+fn two_footed(task: Task, tie_up: TieUp) -> Int {
+  expect tie_up.size <= task.treadles
+  task.sheds.sum(
+    shed => ((press_for(shed.row, tie_up) else panic("a shed is lost")).size - 1) * shed.picks
+  )
+}
+
+type Width = Int where 3 <= it <= 9
+type Few = Int where 1 <= it <= 8
+
+test "the two searches do equally well" (seed: u64, shafts: Width, treadles: Few) {
+  task = made_up_task(seed, shafts, treadles)
+  expect search(task).map(tie_up => two_footed(task, tie_up))
+    == by_shed.search(task).map(tie_up => two_footed(task, tie_up))
+}
+
+test "ten treadles can make 55 sheds" {
+  pairs = pairs_of(most_treadles)
+  rows = pairs.map(pair => List.filled_by(10, at => at == pair.first or at == pair.second))
+  task = Task { sheds: different_sheds(rows), shafts: 10, treadles: 10 }
+  expect search(task).map(tie_up => two_footed(task, tie_up)) == 45
+}
