@@ -9,6 +9,9 @@ type Plan = List<Pair?>
 // The shafts that a treadle has to be tied to, and those that it may be.
 data Bounds { needed: Row, allowed: Row }
 
+// A shaft that a shed can only get from a treadle that isn't used yet.
+data Need { shed: Size, shaft: Size }
+
 pub fn search(task: Task) -> TieUp? {
   var plan: Plan = List.filled(task.sheds.size, none), best: Answer? = none
   explore(task, edit plan, 0, edit best)
@@ -19,6 +22,7 @@ pub fn search(task: Task) -> TieUp? {
 fn explore(task: Task, edit plan: Plan, used: Size, edit best: Answer?) {
   bounds = bounds_of(task, plan)
   if best is some(known) and fewest_two_footed(task, plan, bounds) >= known.two_footed { return }
+  if used + separate_needs(task, plan, bounds[..used]).size > task.treadles { return }
 
   shed = hardest_shed(task, plan, bounds, used) else {
     task.offer(bounds.map(each => each.allowed), edit best)
@@ -114,6 +118,25 @@ fn hardest_shed(task: Task, plan: [Pair?], bounds: [Bounds], used: Size) -> Size
   }
 
   hardest
+}
+
+// Lists some needs that each take a different unused treadle, since one that met two of them would
+// raise a shaft that one of their sheds leaves down.
+fn separate_needs(task: Task, plan: [Pair?], in_use: [Bounds]) -> List<Need> {
+  var needs = List<Need>()
+  for at, shed in task.sheds {
+    if plan[at] is not none { continue }
+    for shaft, rises in shed.row {
+      if rises
+          and not needs.any(other => shed.row[other.shaft] and task.sheds[other.shed].row[shaft])
+          and not in_use.any(each => each.allowed[shaft] and each.can_serve(shed.row)) {
+        needs.push(Need { shed: at, shaft })
+        break
+      }
+    }
+  }
+
+  needs
 }
 
 // However the plan is finished, at least this many picks take two feet. The sheds that could still

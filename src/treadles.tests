@@ -70,3 +70,12 @@ test "there's no limit on the shafts or the treadles" {
   expect Treadles { count: 71, feet: 2 }.plan(draft) is :presses(presses)
     and presses.count(press => press.size == 2) == 1
 }
+
+test "summer and winter on sixteen shafts gets its skeleton tie-up" {
+  blocks = List.filled_by(14, at => Shaft(at + 3))
+  var lifts = List<List<Shaft>>()
+  for block in blocks { lifts += [[1, 2], [1, block], blocks, [2, block]] }
+  draft = draft_of([1, 2] + blocks.map(block => Place(block)), lifts)
+  expect Treadles { count: 18, feet: 2 }.plan(draft) is :presses(presses)
+    and presses.count(press => press.size == 2) == 28
+}
