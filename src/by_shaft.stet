@@ -1,5 +1,5 @@
-// Searches for the best tie-up by tying one shaft at a time to its treadles. That's quick whatever
-// the sheds are, but only if there are few treadles.
+// Searches for the best tie-up by tying one shaft at a time to its treadles. That's quick even if
+// there are many sheds, but only if there are few treadles.
 //
 // Each shed needs a pair of treadles of its own, which agrees with it on the shafts that are tied
 // so far. So, as in reduction.stet, each shaft splits the sheds into groups, and the pairs with

@@ -6,6 +6,10 @@ import ./sheds { Shed, TieUp, different_sheds, press_for, row_of }
 import ./treadling { Press }
 import ./tying { Task }
 
+// Both searches find a best tie-up. With up to this many more sheds than treadles, the one that
+// goes shed by shed was the quicker on the hardest drafts.
+const few_extra_sheds = 6
+
 // How many treadles she can press at once.
 pub type Feet = Int where 1 <= it <= 2, "has to be 1 or 2"
 
@@ -29,5 +33,10 @@ fn Treadles.best_tie_up(self, sheds: [Shed], shafts: Size) -> TieUp? {
   if i128(@count) * (@count + 1) < 2 * sheds.size { return none }
 
   task = Task { sheds, shafts, treadles: @count }
-  if @count <= by_shaft.most_treadles { by_shaft.search(task) } else { by_shed.search(task) }
+  is_crowded = sheds.size - @count > few_extra_sheds
+  if is_crowded and @count <= by_shaft.most_treadles {
+    by_shaft.search(task)
+  } else {
+    by_shed.search(task)
+  }
 }
