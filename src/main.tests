@@ -109,7 +109,7 @@ test "a wide cloth is drawn in panels" with scenarios {
 
 fn draft_on(page: Str) -> Text {
   page.lines()
-    .filter(line => line.starts_with("threading:") or line.starts_with("liftplan:"))
+    .filter(line => line.cut(':').0 is "threading" | "liftplan" | "tieup" | "treadling")
     .join("\n")
 }
 
@@ -1071,5 +1071,92 @@ test "treadles or feet that don't describe the loom are refused" with scenarios 
     expect result.exit_code == 2 and result.stdout == ""
     expect result.stderr.lines()[0]
       .contains(if mistake.contains(" ") { "--feet" } else { "--treadles" })
+  })
+}
+
+// Returns the numbers on each of the page's lines that have this heading.
+fn numbers_on(page: Str, heading: Str) -> List<List<Int>> {
+  words = page.lines().filter_map(line => line.cut('#').0.strip_prefix("{heading}:"))
+  words.map(word => word.trim().split('+').filter_map(number => number.to_int()))
+}
+
+// Returns a job that has many sheds for its shafts, and often has to be spread or renumbered.
+fn made_up_floor_job(seed: u64) -> Job {
+  var rng = random.new(seed)
+  ends = List.filled_by(rng.between(4, 14), _ => "{rng.between(1, 5)}") + ["f", "-"]
+  tie_up = List.filled_by(12, _ => List.filled_by(rng.between(1, 3), _ => rng.between(1, 6)))
+  treadling = List.filled_by(rng.between(1, 20), _ => rng.between(1, tie_up.size))
+  heddles = List
+    .filled_by(8, _ => "{rng.between(1, 4)}")
+    .first_items(if rng.chance(0.5) { 1 } else { 8 })
+    .join(",")
+  Job { ends, tie_up, treadling, options: "--shafts 8 --heddles {heddles}" }
+}
+
+fn expect_numbered_by_first_use(tie_up: [List<Int>], treadling: [List<Int>]) {
+  var used = 0
+  for press in treadling {
+    new = press.filter(treadle => treadle > used)
+    expect new == List.filled_by(new.size, at => used + at + 1)
+    if new is [first, second] {
+      (one, other) = (tie_up[first - 1], tie_up[second - 1])
+      lowest = (one + other).filter(shaft => one.has(shaft) != other.has(shaft)).min()
+      expect lowest is some(shaft) and one.has(shaft)
+    }
+
+    used += new.size
+  }
+
+  expect used == tie_up.size
+}
+
+test "pressing the treadles as printed weaves her cloth, with the treadles and feet that she has" (
+  seed: u64,
+) with scenarios {
+  job = made_up_floor_job(seed)
+  var rng = random.new(seed ^ 1)
+  (treadles, feet) = (rng.between(3, 7), if rng.chance(0.2) { 1 } else { 2 })
+  with_tool(() => {
+    plain = job.page()
+    page = Job { ..job, options: "{job.options} --treadles {treadles} --feet {feet}" }.page()
+    again = run_command("--shafts 8", input: draft_on(page)).stdout
+    expect picture_on(page) == job.picture() and picture_on(again) == job.picture()
+    expect not again.contains("Check your draft")
+
+    lifts = numbers_on(plain, "liftplan")
+    sheds = Set.of(lifts.filter(lift => not lift.is_empty())).size
+    if plain.starts_with("It won't fit") {
+      expect page == plain
+      return
+    }
+
+    if page.starts_with("It won't fit") {
+      expect sheds > treadles and page.contains("too few treadles for its {sheds} different sheds")
+      return
+    }
+
+    (tie_up, treadling) = (numbers_on(page, "tieup"), numbers_on(page, "treadling"))
+    two_footed = treadling.count(press => press.size == 2)
+    expect threading_on(page) == threading_on(plain)
+    expect tie_up.size == min(sheds, treadles) and treadling.all(press => press.size <= feet)
+    expect sheds > treadles or two_footed == 0
+    expect page.lines()[1]
+      == "Treadles used: {tie_up.size} of {treadles}. "
+        + "Picks that take two feet: {two_footed} of {lifts.size}."
+    expect_numbered_by_first_use(tie_up, treadling)
+
+    for pick, lift in lifts {
+      expect treadling[pick].is_empty() == lift.is_empty()
+      expect lifts.find(lift) is some(first) and treadling[pick] == treadling[first]
+    }
+
+    // Shafts that always rise together are tied alike.
+    for one in 1..=8 {
+      for other in 1..one {
+        if lifts.all(lift => lift.has(one) == lift.has(other)) {
+          expect tie_up.all(ties => ties.has(one) == ties.has(other))
+        }
+      }
+    }
   })
 }
