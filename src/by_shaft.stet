@@ -33,9 +33,11 @@ data Search {
   raising: List<u64>,  // for each shaft, a bit for each shed that raises it
 }
 
-// There can't be more sheds than pairs of treadles.
-pub fn search(task: Task) -> TieUp? {
+pub fn search(task: Task) -> Answer? {
   require task.treadles <= most_treadles, task.sheds.size <= 64
+  claim terminates
+  claim never panics except ["deep recursion", prelude.Slice.sum]
+  claim task.is_settled_by(result)
 
   pairs = pairs_of(task.treadles)
   raising = List.filled_by(task.shafts, shaft => bits_where(task.sheds, shed => shed.row[shaft]))
@@ -47,7 +49,7 @@ pub fn search(task: Task) -> TieUp? {
   var chosen: List<Choice?> = List.filled(task.shafts, none), best: Answer? = none
   choices = List.filled(task.shafts, all_choices(pairs, task.treadles))
   Search { task, pairs, raising }.explore([everything], choices, edit chosen, edit best)
-  best?.tie_up
+  best
 }
 
 fn pairs_of(treadles: Size) -> List<Pair> {

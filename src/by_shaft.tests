@@ -16,7 +16,7 @@ fn made_up_task(seed: u64, shafts: Size, treadles: Size) -> Task {
     rows.grow_by(rng.between(1, 9), row)
   }
 
-  Task { sheds: different_sheds(rows), shafts, treadles }
+  Task.new(different_sheds(rows), shafts, treadles)
 }
 
 fn two_footed(task: Task, tie_up: TieUp) -> Int {
@@ -31,13 +31,13 @@ type Few = Int where 1 <= it <= 8
 
 test "the two searches do equally well" (seed: u64, shafts: Width, treadles: Few) {
   task = made_up_task(seed, shafts, treadles)
-  expect search(task).map(tie_up => two_footed(task, tie_up))
-    == by_shed.search(task).map(tie_up => two_footed(task, tie_up))
+  expect search(task).map(answer => two_footed(task, answer.tie_up))
+    == by_shed.search(task).map(answer => two_footed(task, answer.tie_up))
 }
 
 test "ten treadles can make 55 sheds" {
   pairs = pairs_of(most_treadles)
   rows = pairs.map(pair => List.filled_by(10, at => at == pair.first or at == pair.second))
-  task = Task { sheds: different_sheds(rows), shafts: 10, treadles: 10 }
-  expect search(task).map(tie_up => two_footed(task, tie_up)) == 45
+  task = Task.new(different_sheds(rows), 10, 10)
+  expect search(task).map(answer => two_footed(task, answer.tie_up)) == 45
 }

@@ -1,6 +1,6 @@
 // Searches for the best tie-up by giving one shed at a time its treadles. It doesn't choose their
 // ties, but only keeps track of what the sheds so far demand and forbid.
-import ./sheds { Row, TieUp }
+import ./sheds { Row }
 import ./tying { Answer, Pair, Task }
 
 // For each shed, its treadles if they've been chosen.
@@ -12,10 +12,14 @@ data Bounds { needed: Row, allowed: Row }
 // A shaft that a shed can only get from a treadle that isn't used yet.
 data Need { shed: Size, shaft: Size }
 
-pub fn search(task: Task) -> TieUp? {
+pub fn search(task: Task) -> Answer? {
+  claim terminates
+  claim never panics except ["deep recursion", prelude.Slice.sum]
+  claim task.is_settled_by(result)
+
   var plan: Plan = List.filled(task.sheds.size, none), best: Answer? = none
   explore(task, edit plan, 0, edit best)
-  best?.tie_up
+  best
 }
 
 // Tries every way to finish the plan, which has used the first `used` treadles so far.

@@ -5,7 +5,7 @@ import ./sharing
 import ./shortage { duties_of }
 import ./spreading { HeddleCount, shafts_on_duty }
 import ./treadles { Treadles }
-import ./treadling { Treadling }
+import ./treadling as tied { Treadling, can_give, two_footed }
 
 pub type Heddles = plenty | on_each_shaft(Count) | by_shaft(List<HeddleCount>)
 
@@ -32,13 +32,100 @@ spec fn Loom.can_weave(self, draft: Draft) -> Bool {
   }
 }
 
+// The treadling takes no treadle and no foot that the loom doesn't have.
+spec fn Loom.can_press(self, treadling: Treadling) -> Bool {
+  treadles = @treadles else return true
+  treadling.tie_up.size <= treadles.count
+    and every press in treadling.presses { press.size <= treadles.feet }
+}
+
+// The loom can weave her cloth with this threading, and with this tie-up and treadling for it.
+spec fn Loom.can_treadle(self, original: Draft, draft: Draft, treadling: Treadling) -> Bool {
+  same_cloth(original, draft)
+    and @can_weave(draft)
+    and treadling.gives(draft.lifts)
+    and @can_press(treadling)
+}
+
 pub fn Loom.fit(self, original: Draft) -> Fitting {
+  // She always gets an answer, unless the stack runs out or a sum overflows. That would take far
+  // more shafts than any loom has.
+  claim terminates
+  claim never panics except ["deep recursion", prelude.Slice.sum, search.running_totals]
+
+  claim same_cloth(original, result.draft)
+  claim result.draft.has_no_slips()
+  claim if result.verdict is :fits {
+    @can_weave(result.draft) and result.draft.lifts_within(@shafts)
+  }
+
+  // Pressing the treadles gives her cloth, and takes no treadle or foot that she doesn't have.
+  claim (result.treadling is not none) == (result.verdict is :fits and @treadles is not none)
+  claim if result.treadling is some(treadling) { @can_treadle(original, result.draft, treadling) }
+
+  // She's never refused for her shafts or heddles when some threading would do.
+  claim if result.verdict is :too_few_shafts | :too_few_heddles {
+    every other: Draft {
+      if same_cloth(original, other) { not @can_weave(other) }
+    }
+  }
+
+  // Nor for her treadles, when some threading and tie-up would. And none has fewer picks that take
+  // two feet.
+  claim every other: Draft {
+    every rival: Treadling {
+      if @treadles is not none and @can_treadle(original, other, rival) {
+        result.treadling is some(treadling)
+          and two_footed(treadling.presses) <= two_footed(rival.presses)
+      }
+    }
+  }
+
+  // The treadles are only blamed if nothing else falls short, and they never change the threading.
+  claim (result.verdict is :fits | :too_few_treadles(_)) == (@thread(original).verdict is :fits)
+  claim if result.verdict is :too_few_treadles(_) { @treadles is not none }
+  claim if result.verdict is :fits { result.draft.threading == @thread(original).draft.threading }
+
+  // No threading that her loom can weave takes fewer shafts, spare ones included.
+  claim if result.verdict is :fits {
+    every other: Draft {
+      if same_cloth(original, other) and @can_weave(other) {
+        result.draft.shafts_used() <= shafts_taken(other.threading, @shafts)
+      }
+    }
+  }
+
+  claim if result.verdict is :fits { result.fewest_shafts <= result.draft.shafts_used() }
+
+  claim if result.verdict is :too_few_shafts { needs_more_than(original, @shafts) }
+  claim if result.verdict is :too_few_heddles {
+    @heddles is not :plenty and result.draft.fits_on(@shafts)
+  }
+
+  // Some threading gives the cloth on `fewest_shafts`, and none does on fewer.
+  claim not needs_more_than(original, result.fewest_shafts)
+  claim if result.fewest_shafts > 0 { needs_more_than(original, result.fewest_shafts - 1) }
+  claim if @heddles is :plenty or result.verdict is not :fits {
+    result.draft.fits_on(result.fewest_shafts)
+  }
+
   threaded = @thread(original)
   treadles = @treadles else return threaded
   if threaded.verdict is not :fits { return threaded }
 
   // Spreading makes no difference to the treadles, and the search is quicker without it.
   reduced = reduction.reduce(original)
+  prove every other: Draft {
+    every rival: Treadling {
+      if @can_treadle(original, other, rival) {
+        treadles.allow(rival.presses) and can_give(rival.presses, reduced.lifts)
+      }
+    }
+  } by {
+    tied.its_own_tie_up_will_do(rival, other.lifts)
+    tied.any_threading_will_do(rival.presses, other, reduced)
+  }
+
   match treadles.plan(reduced) {
     :too_many_sheds(sheds) => Fitting {
       ..threaded,
@@ -46,6 +133,7 @@ pub fn Loom.fit(self, original: Draft) -> Fitting {
       draft: reduced,
     }
     :presses(presses) => {
+      proof tied.any_threading_will_do(presses, reduced, threaded.draft)
       treadling = Treadling.of(presses, threaded.draft.lifts)
 
       // The guild's code checks this draft, so it has to have what the treadles really raise.
@@ -56,8 +144,7 @@ pub fn Loom.fit(self, original: Draft) -> Fitting {
 
 // Fits the draft to the loom's shafts and heddles, and leaves its treadles out of it.
 fn Loom.thread(self, original: Draft) -> Fitting {
-  // She always gets an answer, unless the stack runs out or a sum overflows. That would take far
-  // more shafts than any loom has.
+  claim result.treadling is none and result.verdict is not :too_few_treadles(_)
   claim terminates
   claim never panics except ["deep recursion", prelude.Slice.sum, search.running_totals]
 

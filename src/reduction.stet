@@ -116,7 +116,7 @@ fn lift_for(draft: Draft, pick: Size, first_ends: [Size]) -> Set<Shaft> {
 // appear in the threading.
 pub fn reduce(draft: Draft) -> Draft {
   claim same_cloth(draft, result)
-  claim result.has_no_slips()
+  claim result.has_no_slips() and result.fits_on(result.threading.size)
   claim every place in result.threading {
     if place != no_shaft { needs_more_than(draft, place - 1) }
   }
@@ -150,6 +150,7 @@ pub fn reduce(draft: Draft) -> Draft {
     prove partition.groups[partition.first_ends[shaft - 1]] == shaft
   }
 
+  proof pigeonhole_in_range(partition.first_ends, end => end, 0, partition.groups.size)
   Draft { threading: partition.groups, lifts, floating: draft.floating }
 }
 

@@ -39,6 +39,15 @@ pub spec fn can_give(presses: [Press], lifts: [Set<Shaft>]) -> Bool {
   }
 }
 
+pub proof fn its_own_tie_up_will_do(treadling: Treadling, lifts: [Set<Shaft>]) {
+  require treadling.gives(lifts)
+  claim can_give(treadling.presses, lifts)
+
+  prove every treadle, ties in treadling.tie_up {
+    every shaft in ties { can_tie(treadle, shaft, treadling.presses, lifts) }
+  }
+}
+
 // Presses that suit one threading of a cloth suit any other, since each of its shafts can be tied
 // as the shaft of one of its ends was.
 pub proof fn any_threading_will_do(presses: [Press], from: Draft, to: Draft) {
