@@ -4,8 +4,10 @@
 // Each shed needs a pair of treadles of its own, which agrees with it on the shafts that are tied
 // so far. So, as in reduction.stet, each shaft splits the sheds into groups, and the pairs with
 // them. It's a dead end if a group has more sheds than pairs.
-import ./sheds { TieUp }
-import ./tying { Answer, Pair, Task }
+import ./sheds { TieUp, Ties, is_wide }
+import ./tying { Answer, Pair, Task, is_no_worse, swapped }
+
+part by_shaft_proofs
 
 // These make 55 pairs, so there's a bit for each in a u64.
 pub const most_treadles = 10
@@ -17,21 +19,22 @@ type Choice = u64
 // Has a bit for each of its sheds, and for each pair that could still make them.
 data Group { sheds: u64, pairs: u64 }
 
-// Splits the group into the part that raises a shaft, and the part that leaves it down.
-fn Group.split(self, raising: u64, choice: Choice) -> (Group, Group) {
-  (
-    Group { sheds: @sheds & raising, pairs: @pairs & choice },
-    Group { sheds: @sheds & ~raising, pairs: @pairs & ~choice },
-  )
+// Returns the part of the group that raises a shaft.
+fn Group.up(self, raising: u64, choice: Choice) -> Group {
+  Group { sheds: @sheds & raising, pairs: @pairs & choice }
 }
+
+fn Group.down(self, raising: u64, choice: Choice) -> Group { @up(~raising, ~choice) }
 
 fn Group.has_room(self) -> Bool { @sheds.count_ones() <= @pairs.count_ones() }
 
-data Search {
+type Search {
   task: Task,
   pairs: List<Pair>,
   raising: List<u64>,  // for each shaft, a bit for each shed that raises it
 }
+  claim @task.treadles <= most_treadles and @task.sheds.size <= 64
+  claim are_pairs(@pairs, @task.treadles) and are_columns(@raising, @task)
 
 pub fn search(task: Task) -> Answer? {
   require task.treadles <= most_treadles, task.sheds.size <= 64
@@ -40,49 +43,102 @@ pub fn search(task: Task) -> Answer? {
   claim task.is_settled_by(result)
 
   pairs = pairs_of(task.treadles)
-  raising = List.filled_by(task.shafts, shaft => bits_where(task.sheds, shed => shed.row[shaft]))
-  everything = Group {
-    sheds: bits_where(task.sheds, _ => true),
-    pairs: bits_where(pairs, _ => true),
+  raising =
+    List.filled_by(task.shafts, shaft => bits_where(task.sheds.map(shed => shed.row[shaft])))
+  state = Search { task, pairs, raising }
+  everything = Group { sheds: low_bits(task.sheds.size), pairs: low_bits(pairs.size) }
+  prove every ties: Ties { state.are_groups([everything], ties) } by {
+    one_group_holds_all(state, everything, ties)
   }
 
   var chosen: List<Choice?> = List.filled(task.shafts, none), best: Answer? = none
-  choices = List.filled(task.shafts, all_choices(pairs, task.treadles))
-  Search { task, pairs, raising }.explore([everything], choices, edit chosen, edit best)
+  choices = List.filled(task.shafts, state.all_choices())
+  prove every ties: Ties {
+    state.agrees(ties, chosen) and state.has_choices(ties, choices, chosen)
+  }
+
+  state.explore([everything], choices, edit chosen, edit best)
   best
 }
 
 fn pairs_of(treadles: Size) -> List<Pair> {
+  proved require treadles <= most_treadles
+  claim never panics
+  claim are_pairs(result, treadles)
+
   var pairs = List.filled_by(treadles, treadle => Pair { first: treadle, second: treadle })
   for second in 0..treadles {
-    for first in 0..second { pairs.push(Pair { first, second }) }
+    invariant 2 * (pairs.size - treadles) == second * (second - 1)
+    invariant every pair in pairs { pair.first < treadles and pair.second < treadles }
+    invariant every at in 0..treadles { pairs[at] == Pair { first: at, second: at } }
+    invariant every b in 0..second {
+      every a in 0..b { pairs.has(Pair { first: a, second: b }) }
+    }
+
+    pairs += List.filled_by(second, first => Pair { first, second })
   }
 
   pairs
 }
 
-fn bits_where<T>(items: [T], test: fn(T) -> Bool) -> u64 {
-  require items.size <= 64
+fn bits_where(flags: [Bool]) -> u64 {
+  proved require flags.size <= 64
+  claim never panics
+  claim every at in 0..64 { has_bit(result, at) == (at < flags.size and flags[at]) }
 
   var bits: u64 = 0
-  for at, item in items {
-    bits |= if test(item) { u64(1) <<% at } else { 0 }
+  for at, flag in flags {
+    invariant every bit in 0..64 { has_bit(bits, bit) == (bit < at and flags[bit]) }
+
+    proof set_bit_if(bits, at, flag)
+    bits |= if flag { u64(1) <<% at } else { 0 }
   }
 
   bits
 }
 
-fn is_set(bits: u64, at: Size) -> Bool {
-  require at < 64
+fn low_bits(count: Size) -> u64 {
+  require count <= 64
+  claim every at in 0..64 { has_bit(result, at) == (at < count) }
 
-  (bits >> at) & 1 == 1
+  if count == 64 { u64.max_value() } else { (u64(1) << count) - 1 }
 }
 
-fn all_choices(pairs: [Pair], treadles: Size) -> List<Choice> {
+fn Search.all_choices(self) -> List<Choice> {
+  claim never panics
+  claim every ties: Ties {
+    every shaft in 0..@task.shafts {
+      any choice in result { @is_choice(choice, ties, shaft) }
+    }
+  }
+
   var choices: List<Choice> = [0]
-  for treadle in 0..treadles {
-    pressing = bits_where(pairs, pair => pair.first == treadle or pair.second == treadle)
-    choices += choices.map(choice => choice | pressing)
+  for treadle in 0..@task.treadles {
+    invariant every ties: Ties {
+      every shaft in 0..@task.shafts {
+        any choice in choices { is_begun(choice, @pairs, ties, shaft, treadle) }
+      }
+    }
+
+    pressing = bits_where(@pairs.map(pair => pair.first == treadle or pair.second == treadle))
+    more = choices.map(choice => choice | pressing)
+    prove every ties: Ties {
+      every shaft in 0..@task.shafts {
+        every at, choice in choices {
+          if is_begun(choice, @pairs, ties, shaft, treadle) {
+            is_begun(
+              if ties.has(treadle, shaft) { more[at] } else { choice },
+              @pairs,
+              ties,
+              shaft,
+              treadle + 1,
+            )
+          }
+        }
+      }
+    }
+
+    choices += more
   }
 
   choices
@@ -97,39 +153,189 @@ fn Search.explore(
   edit chosen: List<Choice?>,
   edit best: Answer?,
 ) {
+  proved require @task.bears_out(best), @is_up_to_date(groups, choices, chosen, best)
+  claim terminates
+  claim never panics except ["deep recursion", prelude.Slice.sum]
+  claim chosen == old chosen and @task.bears_out(best) and is_no_worse(best, old best)
+  claim every ties: Ties {
+    if @agrees(ties, chosen) { @task.rules_out(best, ties) }
+  }
+
+  decreases chosen.count(each => each is none)
+
+  narrowed = @narrow(groups, choices, chosen, best) else return
+  twins = @twins(chosen)
+  shaft = hardest_shaft(narrowed, twins) else {
+    rows = @tie_up(chosen)
+    @task.offer(rows, edit best)
+    return
+  }
+
+  tidy = @choices_to_try(groups, shaft, narrowed[shaft], twins)
+  for tried, choice in tidy {
+    invariant chosen == old chosen and @task.bears_out(best) and is_no_worse(best, old best)
+    invariant every ties: Ties {
+      every done in tidy[..tried] {
+        if @agrees(ties, old chosen) and @is_choice(done, ties, shaft) {
+          @task.rules_out(best, ties)
+        }
+      }
+    }
+
+    // The best answer may have improved since the choices were narrowed.
+    prove @is_up_to_date(groups, narrowed, chosen, best)
+    if not @is_promising(groups, shaft, choice, best) { continue }
+
+    parts = @split(groups, shaft, choice)
+    chosen[shaft] = choice
+    prove every ties: Ties {
+      @agrees(ties, chosen) == (@agrees(ties, old chosen) and @is_choice(choice, ties, shaft))
+    }
+
+    @explore(parts, narrowed, edit chosen, edit best)
+    chosen[shaft] = none
+  }
+
+  prove every ties: Ties {
+    if @agrees(ties, chosen) and is_tidy_at(ties, shaft, twins) { @task.rules_out(best, ties) }
+  } by {
+    prove @task.rules_out(old best, ties) or any choice in tidy { @is_choice(choice, ties, shaft) }
+  }
+
+  prove every ties: Ties {
+    if @agrees(ties, chosen) and @task.is_met_by(ties) { @task.rules_out(best, ties) }
+  } by {
+    twins_are_alike(self, chosen, shaft, twins, best, ties)
+  }
+}
+
+// Keeps each shaft's promising choices, or returns none if a shaft that's left has none.
+fn Search.narrow(
+  self,
+  groups: [Group],
+  choices: [List<Choice>],
+  chosen: [Choice?],
+  best: Answer?,
+) -> List<List<Choice>>? {
+  proved require @is_up_to_date(groups, choices, chosen, best)
+  claim never panics
+  claim if result is some(narrowed) {
+    @is_up_to_date(groups, narrowed, chosen, best)
+      and every shaft, kept in narrowed { kept.is_empty() == (chosen[shaft] is not none) }
+  }
+
+  claim if result is none {
+    every ties: Ties {
+      if @agrees(ties, chosen) { @task.rules_out(best, ties) }
+    }
+  }
+
   var narrowed = List<List<Choice>>()
   for shaft, earlier in choices {
+    invariant narrowed.size == shaft
+    invariant every done, kept in narrowed { kept.is_empty() == (chosen[done] is not none) }
+    invariant every ties: Ties {
+      if @agrees(ties, chosen) and not @task.rules_out(best, ties) {
+        @has_choices(ties, narrowed, chosen)
+      }
+    }
+
     if chosen[shaft] is not none {
       narrowed.push([])
       continue
     }
 
-    kept = earlier.filter(choice => @is_promising(groups, shaft, choice, best))
-    if kept.is_empty() { return }
+    kept = @promising(groups, shaft, earlier, best)
+    prove every ties: Ties {
+      if @agrees(ties, chosen) and not @task.rules_out(best, ties) {
+        any choice in kept { @is_choice(choice, ties, shaft) }
+      }
+    }
+
+    if kept.is_empty() { return none }
     narrowed.push(kept)
   }
 
-  twins = @twins(chosen)
-  shaft = hardest_shaft(narrowed, twins) else {
-    @task.offer(@tie_up(chosen), edit best)
-    return
-  }
-
-  tidy = narrowed[shaft].filter(choice => is_tidy(choice, twins))
-  for choice in tidy.sorted_by(each => @fewest_two_footed(groups, shaft, each)) {
-    // The best answer may have improved since the choices were narrowed.
-    if not @is_promising(groups, shaft, choice, best) { continue }
-
-    chosen[shaft] = choice
-    @explore(split_all(groups, @raising[shaft], choice), narrowed, edit chosen, edit best)
-    chosen[shaft] = none
-  }
+  narrowed
 }
 
-fn split_all(groups: [Group], raising: u64, choice: Choice) -> List<Group> {
+fn Search.promising(
+  self,
+  groups: [Group],
+  shaft: Size,
+  choices: [Choice],
+  best: Answer?,
+) -> List<Choice> {
+  proved require shaft < @task.shafts, @has_only_sheds(groups)
+  claim never panics
+  claim every ties: Ties {
+    every choice in choices {
+      if @are_groups(groups, ties)
+          and @is_choice(choice, ties, shaft)
+          and not @task.rules_out(best, ties) {
+        result.has(choice)
+      }
+    }
+  }
+
+  choices.filter(choice => @is_promising(groups, shaft, choice, best))
+}
+
+// The likeliest to give a good answer come first, so that it rules out more of the others.
+fn Search.choices_to_try(
+  self,
+  groups: [Group],
+  shaft: Size,
+  choices: [Choice],
+  twins: u64,
+) -> List<Choice> {
+  proved require shaft < @task.shafts, @has_only_sheds(groups)
+  proved require every at in 0..64 {
+    if has_bit(twins, at) { at + 1 < @task.treadles }
+  }
+
+  claim never panics
+  claim every ties: Ties {
+    every choice in choices {
+      if @is_choice(choice, ties, shaft) and is_tidy_at(ties, shaft, twins) { result.has(choice) }
+    }
+  } by {
+    tidy_ties_give_tidy_choice(self, choice, twins, ties, shaft)
+  }
+
+  tidy = choices.filter(choice => is_tidy(choice, twins))
+  ranked = tidy.map(choice => (@fewest_two_footed(groups, shaft, choice), choice)).sorted()
+  ranked.map(each => each.1)
+}
+
+fn Search.split(self, groups: [Group], shaft: Size, choice: Choice) -> List<Group> {
+  proved require shaft < @task.shafts, @has_only_sheds(groups)
+  claim never panics
+  claim @has_only_sheds(result)
+  claim every ties: Ties {
+    if @are_groups(groups, ties) and @is_choice(choice, ties, shaft) { @are_groups(result, ties) }
+  }
+
+  raising = @raising[shaft]
   var parts = List<Group>()
-  for group in groups {
-    (up, down) = group.split(raising, choice)
+  for at, group in groups {
+    invariant @has_only_sheds(parts)
+    invariant every ties: Ties {
+      if @are_groups(groups, ties) and @is_choice(choice, ties, shaft) {
+        (every each in parts { @holds(each, ties) })
+          and @cost_of(parts, ties) <= @cost_of(groups[..at], ties)
+      }
+    }
+
+    (up, down) = (group.up(raising, choice), group.down(raising, choice))
+    prove every ties: Ties {
+      if @are_groups(groups, ties) and @is_choice(choice, ties, shaft) {
+        @is_split(group, up, down, ties)
+      }
+    } by {
+      parts_hold(self, group, shaft, choice, ties)
+    }
+
     if up.sheds != 0 { parts.push(up) }
     if down.sheds != 0 { parts.push(down) }
   }
@@ -138,9 +344,29 @@ fn split_all(groups: [Group], raising: u64, choice: Choice) -> List<Group> {
 }
 
 fn Search.is_promising(self, groups: [Group], shaft: Size, choice: Choice, best: Answer?) -> Bool {
+  proved require shaft < @task.shafts, @has_only_sheds(groups)
+  claim never panics
+  claim every ties: Ties {
+    if @are_groups(groups, ties)
+        and @is_choice(choice, ties, shaft)
+        and not @task.rules_out(best, ties) {
+      result
+    }
+  }
+
   raising = @raising[shaft]
   for group in groups {
-    (up, down) = group.split(raising, choice)
+    (up, down) = (group.up(raising, choice), group.down(raising, choice))
+    prove every ties: Ties {
+      if @task.is_met_by(ties) and @are_groups(groups, ties) and @is_choice(choice, ties, shaft) {
+        up.has_room() and down.has_room()
+      }
+    } by {
+      parts_hold(self, group, shaft, choice, ties)
+      sheds_take_a_pair_each(self, up, ties)
+      sheds_take_a_pair_each(self, down, ties)
+    }
+
     if not up.has_room() or not down.has_room() { return false }
   }
 
@@ -149,23 +375,79 @@ fn Search.is_promising(self, groups: [Group], shaft: Size, choice: Choice, best:
 }
 
 // If the shaft is tied that way, at least this many picks take two feet.
-fn Search.fewest_two_footed(self, groups: [Group], shaft: Size, choice: Choice) -> Int {
+fn Search.fewest_two_footed(self, groups: [Group], shaft: Size, choice: Choice) -> i128 {
+  proved require shaft < @task.shafts, @has_only_sheds(groups)
+  claim never panics
+  claim every ties: Ties {
+    if @task.is_met_by(ties) and @are_groups(groups, ties) and @is_choice(choice, ties, shaft) {
+      result <= ties.cost(@task.sheds)
+    }
+  }
+
   raising = @raising[shaft]
-  groups.sum(group => {
-    (up, down) = group.split(raising, choice)
-    @fewest_in(up) + @fewest_in(down)
-  })
+  var fewest: i128 = 0
+  for at, group in groups {
+    invariant 0 <= fewest <= at << 63
+    invariant every ties: Ties {
+      if @task.is_met_by(ties) and @are_groups(groups, ties) and @is_choice(choice, ties, shaft) {
+        fewest <= @cost_of(groups[..at], ties)
+      }
+    }
+
+    (up, down) = (group.up(raising, choice), group.down(raising, choice))
+    prove every ties: Ties {
+      if @are_groups(groups, ties) and @is_choice(choice, ties, shaft) {
+        @is_split(group, up, down, ties)
+      }
+    } by {
+      parts_hold(self, group, shaft, choice, ties)
+    }
+
+    fewest += @fewest_in(up)
+    fewest += @fewest_in(down)
+  }
+
+  fewest
 }
 
 // At best, the group's single treadles go to the sheds that have the most picks.
 fn Search.fewest_in(self, group: Group) -> Int {
-  singles = group.pairs & ((u64(1) << @task.treadles) - 1)
-  var left = group.sheds, picks = 0
-  for _ in 0..singles.count_ones() { left &= left -% 1 }
+  proved require is_below(group.sheds, @task.sheds.size)
+  claim terminates
+  claim never panics
+  claim 0 <= result <= 1 << 62
+  claim every ties: Ties {
+    if @task.is_met_by(ties) and @holds(group, ties) { result <= @cost_in(group.sheds, ties) }
+  }
 
+  room = (group.pairs & low_bits(@task.treadles)).count_ones()
+  spec sheds = members(group.sheds)
+  var left = group.sheds, picks = 0
+  for done in 0..room {
+    invariant members(left) == sheds[min(done, sheds.size)..]
+
+    proof lowest_is_first(left)
+    left &= left -% 1
+  }
+
+  spec crowded_out = members(left)
   while left != 0 {
+    invariant every shed in members(left) { shed < @task.sheds.size }
+    invariant 0 <= picks <= (64 - members(left).size) << 56
+    invariant picks + members(left).sum(shed => @task.picks_of(shed))
+      == crowded_out.sum(shed => @task.picks_of(shed))
+    decreases members(left).size
+
+    proof lowest_is_first(left)
     picks += @task.sheds[left.trailing_zeros()].picks
-    left &= left - 1
+    left &= left -% 1
+  }
+
+  prove every ties: Ties {
+    if @task.is_met_by(ties) and @holds(group, ties) { picks <= @cost_in(group.sheds, ties) }
+  } by {
+    singles_run_out(self, group, group.pairs & low_bits(@task.treadles), ties)
+    tying.heaviest_go_alone(@task, ties, sheds, room)
   }
 
   picks
@@ -173,12 +455,25 @@ fn Search.fewest_in(self, group: Group) -> Int {
 
 // Has a bit for each treadle that's tied just as the next one is, so far.
 fn Search.twins(self, chosen: [Choice?]) -> u64 {
-  var twins = ((u64(1) << @task.treadles) - 1) >> 1
-  for each in chosen {
-    if each is some(choice) { twins &= ~(choice ^ (choice >> 1)) }
+  claim never panics
+  claim are_twins(result, chosen, @task.treadles)
+
+  var twins = low_bits(@task.treadles) >> 1
+  for at, each in chosen {
+    invariant are_twins(twins, chosen[..at], @task.treadles)
+
+    if each is some(choice) { twins = still_twins(twins, choice) }
   }
 
   twins
+}
+
+fn still_twins(twins: u64, choice: Choice) -> u64 {
+  claim every at in 0..64 {
+    has_bit(result, at) == (has_bit(twins, at) and has_bit(choice, at) == has_bit(choice, at + 1))
+  }
+
+  twins & ~(choice ^ (choice >> 1))
 }
 
 // Twins could trade places, so if a shaft is tied to just one of them, it may as well be the first.
@@ -186,13 +481,39 @@ fn is_tidy(choice: Choice, twins: u64) -> Bool { twins & ~choice & (choice >> 1)
 
 // The shaft with the fewest choices finds a dead end soonest. One that's tied already has none.
 fn hardest_shaft(choices: [List<Choice>], twins: u64) -> Size? {
-  shafts = List.filled_by(choices.size, at => Size(at)).filter(at => not choices[at].is_empty())
-  try shafts.min_by(at => choices[at].count(choice => is_tidy(choice, twins)))
+  claim never panics
+  claim if result is some(shaft) { shaft < choices.size and not choices[shaft].is_empty() }
+  claim if result is none {
+    every each in choices { each.is_empty() }
+  }
+
+  shaft =
+    try choices.find_min_by(each => (each.is_empty(), each.count(choice => is_tidy(choice, twins))))
+  if choices[shaft].is_empty() { none } else { shaft }
 }
 
 fn Search.tie_up(self, chosen: [Choice?]) -> TieUp {
+  proved require chosen.size == @task.shafts, every each in chosen { each is not none }
+  claim never panics
+  claim result.size == @task.treadles and is_wide(result, @task.shafts)
+  claim every ties: Ties {
+    if @task.is_met_by(ties) and @agrees(ties, chosen) {
+      @task.is_as_good(Ties { rows: result }, ties)
+    }
+  } by {
+    prove every treadle in 0..@task.treadles {
+      every shaft in 0..@task.shafts {
+        Ties { rows: result }.has(treadle, shaft) == ties.has(treadle, shaft)
+      }
+    } by {
+      prove @pairs[treadle] == Pair { first: treadle, second: treadle }
+    }
+
+    same_ties_are_as_good(@task, Ties { rows: result }, ties)
+  }
+
   List.filled_by(
     @task.treadles,
-    treadle => chosen.map(each => each is some(choice) and is_set(choice, treadle)),
+    treadle => chosen.map(each => each is some(choice) and (choice >> treadle) & 1 == 1),
   )
 }

@@ -1,0 +1,375 @@
+// Proves that the search by shaft leaves out no tie-up that's better than those it tries. Nothing
+// here runs.
+part of by_shaft
+
+// Lists the bits that are set, from the lowest up.
+spec fn members(bits: u64) -> [Int] {
+  claim result.size == bits.count_ones() and (bits == 0) == (result.size == 0)
+  claim every at in result { has_bit(bits, at) }
+  claim every at in 0..64 {
+    if has_bit(bits, at) { result.has(at) }
+  }
+
+  claim every b in 0..result.size {
+    every a in 0..b { result[a] < result[b] }
+  }
+
+  decreases bits
+
+  if bits == 0 { return [] }
+  [bits.trailing_zeros()] + members(bits & (bits - 1))
+}
+
+proof fn lowest_is_first(bits: u64) {
+  claim members(bits & (bits -% 1)) == members(bits)[min(1, members(bits).size)..]
+  claim if bits != 0 { members(bits)[0] == bits.trailing_zeros() }
+}
+
+spec fn is_below(bits: u64, count: Int) -> Bool {
+  every at in 0..64 {
+    if has_bit(bits, at) { at < count }
+  }
+}
+
+// The list has every pair, and begins with the single treadles.
+spec fn are_pairs(pairs: [Pair], treadles: Size) -> Bool {
+  treadles <= pairs.size <= 64
+    and (every pair in pairs { pair.first < treadles and pair.second < treadles })
+    and (every at in 0..treadles { pairs[at].first == at and pairs[at].second == at })
+    and every second in 0..treadles {
+      every first in 0..second + 1 {
+        any pair in pairs { pair.first == first and pair.second == second }
+      }
+    }
+}
+
+spec fn are_columns(raising: [u64], task: Task) -> Bool {
+  raising.size == task.shafts and every shaft, bits in raising {
+    every at, shed in task.sheds {
+      shaft < shed.row.size and has_bit(bits, at) == shed.row[shaft]
+    }
+  }
+}
+
+// The choice is how the tie-up ties the shaft, but only to the treadles below `top`.
+spec fn is_begun(choice: Choice, pairs: [Pair], ties: Ties, shaft: Int, top: Int) -> Bool {
+  every at, pair in pairs {
+    has_bit(choice, at)
+      == ((pair.first < top and ties.has(pair.first, shaft))
+        or (pair.second < top and ties.has(pair.second, shaft)))
+  }
+}
+
+// The choice is how the tie-up ties the shaft.
+spec fn Search.is_choice(self, choice: Choice, ties: Ties, shaft: Int) -> Bool {
+  every at, pair in @pairs {
+    has_bit(choice, at) == (ties.has(pair.first, shaft) or ties.has(pair.second, shaft))
+  }
+}
+
+spec fn Search.agrees(self, ties: Ties, chosen: [Choice?]) -> Bool {
+  every shaft, each in chosen {
+    if each is some(choice) { @is_choice(choice, ties, shaft) }
+  }
+}
+
+// Each shaft that's left still has the tie-up's way among its choices.
+spec fn Search.has_choices(self, ties: Ties, choices: [List<Choice>], chosen: [Choice?]) -> Bool {
+  choices.size <= chosen.size and every shaft, listed in choices {
+    chosen[shaft] is not none or any choice in listed { @is_choice(choice, ties, shaft) }
+  }
+}
+
+// The tie-up only makes the group's sheds with the group's pairs.
+spec fn Search.holds(self, group: Group, ties: Ties) -> Bool {
+  every shed, each in @task.sheds {
+    every at, pair in @pairs {
+      if has_bit(group.sheds, shed) and ties.make(pair.first, pair.second, each.row) {
+        has_bit(group.pairs, at)
+      }
+    }
+  }
+}
+
+spec fn Search.cost_in(self, sheds: u64, ties: Ties) -> Int {
+  claim result >= 0
+
+  members(sheds).sum(shed => @task.cost_of(ties, shed))
+}
+
+spec fn Search.cost_of(self, groups: [Group], ties: Ties) -> Int {
+  groups.sum(group => @cost_in(group.sheds, ties))
+}
+
+// Each group holds, and they count no shed twice.
+spec fn Search.are_groups(self, groups: [Group], ties: Ties) -> Bool {
+  (every group in groups { @holds(group, ties) })
+    and @cost_of(groups, ties) <= ties.cost(@task.sheds)
+}
+
+spec fn Search.has_only_sheds(self, groups: [Group]) -> Bool {
+  every group in groups { is_below(group.sheds, @task.sheds.size) }
+}
+
+// The groups and the choices are right for any better tie-up that agrees with what's been chosen.
+spec fn Search.is_up_to_date(
+  self,
+  groups: [Group],
+  choices: [List<Choice>],
+  chosen: [Choice?],
+  best: Answer?,
+) -> Bool {
+  choices.size == @task.shafts
+    and chosen.size == @task.shafts
+    and @has_only_sheds(groups)
+    and every ties: Ties {
+      if @agrees(ties, chosen) and not @task.rules_out(best, ties) {
+        @are_groups(groups, ties) and @has_choices(ties, choices, chosen)
+      }
+    }
+}
+
+proof fn one_group_holds_all(state: Search, group: Group, ties: Ties) {
+  require every at in 0..64 { has_bit(group.sheds, at) == (at < state.task.sheds.size) }
+  require every at in 0..64 { has_bit(group.pairs, at) == (at < state.pairs.size) }
+  claim state.are_groups([group], ties)
+
+  cost_by_bits(state, group.sheds, ties)
+  tying.cost_adds_up(state.task, ties)
+  prove range_list(0, 64)
+    == range_list(0, state.task.sheds.size) + range_list(state.task.sheds.size, 64)
+}
+
+proof fn cost_by_bits(state: Search, sheds: u64, ties: Ties) {
+  claim state.cost_in(sheds, ties) == range_list(0, 64)
+    .sum(at => if has_bit(sheds, at) { state.task.cost_of(ties, at) } else { 0 })
+  decreases sheds
+
+  if sheds != 0 {
+    rest = sheds & (sheds - 1)
+    cost_by_bits(state, rest, ties)
+    prove every at in 0..64 {
+      has_bit(rest, at) == (has_bit(sheds, at) and at != sheds.trailing_zeros())
+    }
+
+    sum_differs_at(
+      range_list(0, 64),
+      sheds.trailing_zeros(),
+      at => if has_bit(sheds, at) { state.task.cost_of(ties, at) } else { 0 },
+      at => if has_bit(rest, at) { state.task.cost_of(ties, at) } else { 0 },
+    )
+  }
+}
+
+spec fn Search.is_split(self, group: Group, up: Group, down: Group, ties: Ties) -> Bool {
+  @holds(up, ties)
+    and @holds(down, ties)
+    and @cost_in(up.sheds, ties) + @cost_in(down.sheds, ties) == @cost_in(group.sheds, ties)
+}
+
+proof fn and_keeps_shared_bits(a: u64, b: u64) {
+  claim every at in 0..64 { has_bit(a & b, at) == (has_bit(a, at) and has_bit(b, at)) }
+  claim every at in 0..64 {
+    has_bit(a & ~b, at) == (has_bit(a, at) and not has_bit(b, at))
+  }
+}
+
+proof fn parts_hold(state: Search, group: Group, shaft: Size, choice: Choice, ties: Ties) {
+  require shaft < state.task.shafts, state.holds(group, ties), state.is_choice(choice, ties, shaft)
+
+  spec up = group.up(state.raising[shaft], choice)
+  spec down = group.down(state.raising[shaft], choice)
+  claim state.is_split(group, up, down, ties)
+
+  and_keeps_shared_bits(group.sheds, state.raising[shaft])
+  and_keeps_shared_bits(group.pairs, choice)
+  prove state.holds(up, ties) and state.holds(down, ties)
+  cost_by_bits(state, group.sheds, ties)
+  cost_by_bits(state, up.sheds, ties)
+  cost_by_bits(state, down.sheds, ties)
+}
+
+spec fn index_of(pairs: [Pair], first: Int, second: Int) -> Int {
+  claim if any pair in pairs { pair.first == first and pair.second == second } {
+    0 <= result < pairs.size and pairs[result].first == first and pairs[result].second == second
+  }
+
+  pairs.find_where(pair => pair.first == first and pair.second == second) else 0
+}
+
+// Returns the index of the pair that makes the shed.
+spec fn Search.place_of(self, shed: Int, ties: Ties) -> Int {
+  index_of(@pairs, @task.pair_of(ties, shed).0, @task.pair_of(ties, shed).1)
+}
+
+proof fn sheds_take_a_pair_each(state: Search, group: Group, ties: Ties) {
+  require state.task.is_met_by(ties),
+    state.holds(group, ties),
+    is_below(group.sheds, state.task.sheds.size)
+  claim group.has_room()
+
+  tying.pairs_differ(state.task, ties)
+  prove every shed in 0..state.task.sheds.size {
+    state.pairs.get(state.place_of(shed, ties)) is some(pair)
+      and pair.first == state.task.pair_of(ties, shed).0
+      and pair.second == state.task.pair_of(ties, shed).1
+  } by {
+    (first, second) = state.task.pair_of(ties, shed)
+    prove 0 <= first <= second < state.task.treadles
+    prove any pair in state.pairs { pair.first == first and pair.second == second }
+  }
+
+  prove every shed in members(group.sheds) { has_bit(group.pairs, state.place_of(shed, ties)) }
+  pigeonhole(members(group.sheds), shed => state.place_of(shed, ties), members(group.pairs))
+}
+
+proof fn singles_run_out(state: Search, group: Group, singles: u64, ties: Ties) {
+  require state.task.is_met_by(ties),
+    state.holds(group, ties),
+    is_below(group.sheds, state.task.sheds.size)
+  require every at in 0..state.task.treadles {
+    if has_bit(group.pairs, at) { has_bit(singles, at) }
+  }
+
+  claim members(group.sheds).count(shed => state.task.is_alone(ties, shed)) <= singles.count_ones()
+
+  prove every shed in members(group.sheds) {
+    if state.task.is_alone(ties, shed) { has_bit(singles, state.task.pair_of(ties, shed).0) }
+  } by {
+    prove state.pairs[state.task.pair_of(ties, shed).0].first == state.task.pair_of(ties, shed).0
+  }
+
+  tying.treadles_run_out(state.task, ties, members(group.sheds), members(singles))
+}
+
+proof fn same_ties_are_as_good(task: Task, other: Ties, ties: Ties) {
+  require task.is_met_by(ties), other.rows.size == task.treadles
+  require every treadle in 0..task.treadles {
+    every shaft in 0..task.shafts { other.has(treadle, shaft) == ties.has(treadle, shaft) }
+  }
+
+  claim task.is_as_good(other, ties)
+
+  prove every shed in task.sheds {
+    every first in 0..task.treadles {
+      every second in 0..task.treadles {
+        if ties.make(first, second, shed.row) { other.make(first, second, shed.row) }
+      }
+    }
+  }
+
+  prove every shed in task.sheds {
+    if ties.make_alone(shed.row) { other.make_alone(shed.row) }
+  }
+}
+
+spec fn are_twins(twins: u64, chosen: [Choice?], treadles: Int) -> Bool {
+  every at in 0..64 {
+    if has_bit(twins, at) {
+      at + 1 < treadles and every each in chosen {
+        if each is some(choice) { has_bit(choice, at) == has_bit(choice, at + 1) }
+      }
+    }
+  }
+}
+
+// The shaft is tied to the second of two twins, and not to the first.
+spec fn is_untidy(ties: Ties, shaft: Int, twins: u64, at: Int) -> Bool {
+  has_bit(twins, at) and not ties.has(at, shaft) and ties.has(at + 1, shaft)
+}
+
+spec fn is_tidy_at(ties: Ties, shaft: Int, twins: u64) -> Bool {
+  every at in 0..64 { not is_untidy(ties, shaft, twins, at) }
+}
+
+proof fn tidy_ties_give_tidy_choice(
+  state: Search,
+  choice: Choice,
+  twins: u64,
+  ties: Ties,
+  shaft: Int,
+) {
+  require every at in 0..64 {
+    if has_bit(twins, at) { at + 1 < state.task.treadles }
+  }
+
+  require state.is_choice(choice, ties, shaft), is_tidy_at(ties, shaft, twins)
+  claim is_tidy(choice, twins)
+
+  untidy = twins & ~choice & (choice >> 1)
+  if untidy != 0 {
+    at = untidy.trailing_zeros()
+    prove has_bit(twins, at) and not has_bit(choice, at) and has_bit(choice, at + 1)
+    prove state.pairs[at].first == at and state.pairs[at + 1].first == at + 1
+    prove is_untidy(ties, shaft, twins, at)
+  }
+}
+
+// Adds up the numbers of the treadles below `top` that the shaft is tied to. Tidying lowers it.
+spec fn lateness(ties: Ties, shaft: Int, top: Int) -> Int {
+  claim result >= 0
+
+  if top <= 0 { return 0 }
+  lateness(ties, shaft, top - 1) + if ties.has(top - 1, shaft) { top - 1 } else { 0 }
+}
+
+proof fn tidying_lowers_lateness(ties: Ties, shaft: Int, at: Int, top: Int) {
+  require 0 <= at, at + 1 < ties.rows.size, not ties.has(at, shaft), ties.has(at + 1, shaft)
+  claim lateness(swapped(ties, at, at + 1), shaft, top)
+    == lateness(ties, shaft, top) + if top <= at { 0 } else if top == at + 1 { at } else { -1 }
+
+  if top > 0 { tidying_lowers_lateness(ties, shaft, at, top - 1) }
+}
+
+proof fn swapped_twins_agree(state: Search, chosen: [Choice?], twins: u64, ties: Ties, at: Int) {
+  require ties.rows.size == state.task.treadles, 0 <= at, at + 1 < ties.rows.size
+  require are_twins(twins, chosen, state.task.treadles),
+    has_bit(twins, at),
+    state.agrees(ties, chosen)
+  claim state.agrees(swapped(ties, at, at + 1), chosen)
+
+  prove state.pairs[at].first == at and state.pairs[at + 1].first == at + 1
+  prove every shaft, each in chosen {
+    if each is not none { ties.has(at, shaft) == ties.has(at + 1, shaft) }
+  }
+
+  prove every shaft, each in chosen {
+    every treadle in 0..ties.rows.size {
+      if each is not none {
+        swapped(ties, at, at + 1).has(treadle, shaft) == ties.has(treadle, shaft)
+      }
+    }
+  }
+}
+
+// Twins can trade places until the shaft's ties are tidy.
+proof fn twins_are_alike(
+  state: Search,
+  chosen: [Choice?],
+  shaft: Int,
+  twins: u64,
+  best: Answer?,
+  ties: Ties,
+) {
+  require are_twins(twins, chosen, state.task.treadles),
+    state.task.is_met_by(ties),
+    state.agrees(ties, chosen)
+  require every other: Ties {
+    if state.agrees(other, chosen) and is_tidy_at(other, shaft, twins) {
+      state.task.rules_out(best, other)
+    }
+  }
+
+  claim state.task.rules_out(best, ties)
+  decreases lateness(ties, shaft, state.task.treadles)
+
+  if range_list(0, 64).find_where(at => is_untidy(ties, shaft, twins, at)) is some(untidy) {
+    tidying_lowers_lateness(ties, shaft, untidy, state.task.treadles)
+    swapped_twins_agree(state, chosen, twins, ties, untidy)
+    tying.swap_is_as_good(state.task, ties, untidy, untidy + 1)
+    twins_are_alike(state, chosen, shaft, twins, best, swapped(ties, untidy, untidy + 1))
+  } else {
+    prove every at in 0..64 { range_list(0, 64)[at] == at }
+    prove is_tidy_at(ties, shaft, twins)
+  }
+}
