@@ -88,9 +88,6 @@ fn bits_where(flags: [Bool]) -> u64 {
 
   var bits: u64 = 0
   for at, flag in flags {
-    invariant every bit in 0..64 { has_bit(bits, bit) == (bit < at and flags[bit]) }
-
-    proof set_bit_if(bits, at, flag)
     bits |= if flag { u64(1) <<% at } else { 0 }
   }
 
@@ -188,18 +185,13 @@ fn Search.explore(
 
     parts = @split(groups, shaft, choice)
     chosen[shaft] = choice
-    prove every ties: Ties {
-      @agrees(ties, chosen) == (@agrees(ties, old chosen) and @is_choice(choice, ties, shaft))
-    }
-
     @explore(parts, narrowed, edit chosen, edit best)
     chosen[shaft] = none
   }
 
+  // That rules out every tie-up that's tidy at this shaft, and any other is as good as a tidy one.
   prove every ties: Ties {
     if @agrees(ties, chosen) and is_tidy_at(ties, shaft, twins) { @task.rules_out(best, ties) }
-  } by {
-    prove @task.rules_out(old best, ties) or any choice in tidy { @is_choice(choice, ties, shaft) }
   }
 
   prove every ties: Ties {
@@ -233,7 +225,6 @@ fn Search.narrow(
   var narrowed = List<List<Choice>>()
   for shaft, earlier in choices {
     invariant narrowed.size == shaft
-    invariant every done, kept in narrowed { kept.is_empty() == (chosen[done] is not none) }
     invariant every ties: Ties {
       if @agrees(ties, chosen) and not @task.rules_out(best, ties) {
         @has_choices(ties, narrowed, chosen)
@@ -246,12 +237,6 @@ fn Search.narrow(
     }
 
     kept = @promising(groups, shaft, earlier, best)
-    prove every ties: Ties {
-      if @agrees(ties, chosen) and not @task.rules_out(best, ties) {
-        any choice in kept { @is_choice(choice, ties, shaft) }
-      }
-    }
-
     if kept.is_empty() { return none }
     narrowed.push(kept)
   }
@@ -387,7 +372,6 @@ fn Search.fewest_two_footed(self, groups: [Group], shaft: Size, choice: Choice) 
   raising = @raising[shaft]
   var fewest: i128 = 0
   for at, group in groups {
-    invariant 0 <= fewest <= at << 63
     invariant every ties: Ties {
       if @task.is_met_by(ties) and @are_groups(groups, ties) and @is_choice(choice, ties, shaft) {
         fewest <= @cost_of(groups[..at], ties)
@@ -459,9 +443,7 @@ fn Search.twins(self, chosen: [Choice?]) -> u64 {
   claim are_twins(result, chosen, @task.treadles)
 
   var twins = low_bits(@task.treadles) >> 1
-  for at, each in chosen {
-    invariant are_twins(twins, chosen[..at], @task.treadles)
-
+  for each in chosen {
     if each is some(choice) { twins = still_twins(twins, choice) }
   }
 
@@ -501,14 +483,6 @@ fn Search.tie_up(self, chosen: [Choice?]) -> TieUp {
       @task.is_as_good(Ties { rows: result }, ties)
     }
   } by {
-    prove every treadle in 0..@task.treadles {
-      every shaft in 0..@task.shafts {
-        Ties { rows: result }.has(treadle, shaft) == ties.has(treadle, shaft)
-      }
-    } by {
-      prove @pairs[treadle] == Pair { first: treadle, second: treadle }
-    }
-
     same_ties_are_as_good(@task, Ties { rows: result }, ties)
   }
 

@@ -135,7 +135,6 @@ proof fn one_group_holds_all(state: Search, group: Group, ties: Ties) {
   claim state.are_groups([group], ties)
 
   cost_by_bits(state, group.sheds, ties)
-  tying.cost_adds_up(state.task, ties)
   prove range_list(0, 64)
     == range_list(0, state.task.sheds.size) + range_list(state.task.sheds.size, 64)
 }
@@ -219,7 +218,6 @@ proof fn sheds_take_a_pair_each(state: Search, group: Group, ties: Ties) {
     prove any pair in state.pairs { pair.first == first and pair.second == second }
   }
 
-  prove every shed in members(group.sheds) { has_bit(group.pairs, state.place_of(shed, ties)) }
   pigeonhole(members(group.sheds), shed => state.place_of(shed, ties), members(group.pairs))
 }
 
@@ -257,10 +255,6 @@ proof fn same_ties_are_as_good(task: Task, other: Ties, ties: Ties) {
       }
     }
   }
-
-  prove every shed in task.sheds {
-    if ties.make_alone(shed.row) { other.make_alone(shed.row) }
-  }
 }
 
 spec fn are_twins(twins: u64, chosen: [Choice?], treadles: Int) -> Bool {
@@ -295,14 +289,6 @@ proof fn tidy_ties_give_tidy_choice(
 
   require state.is_choice(choice, ties, shaft), is_tidy_at(ties, shaft, twins)
   claim is_tidy(choice, twins)
-
-  untidy = twins & ~choice & (choice >> 1)
-  if untidy != 0 {
-    at = untidy.trailing_zeros()
-    prove has_bit(twins, at) and not has_bit(choice, at) and has_bit(choice, at + 1)
-    prove state.pairs[at].first == at and state.pairs[at + 1].first == at + 1
-    prove is_untidy(ties, shaft, twins, at)
-  }
 }
 
 // Adds up the numbers of the treadles below `top` that the shaft is tied to. Tidying lowers it.
@@ -329,17 +315,6 @@ proof fn swapped_twins_agree(state: Search, chosen: [Choice?], twins: u64, ties:
   claim state.agrees(swapped(ties, at, at + 1), chosen)
 
   prove state.pairs[at].first == at and state.pairs[at + 1].first == at + 1
-  prove every shaft, each in chosen {
-    if each is not none { ties.has(at, shaft) == ties.has(at + 1, shaft) }
-  }
-
-  prove every shaft, each in chosen {
-    every treadle in 0..ties.rows.size {
-      if each is not none {
-        swapped(ties, at, at + 1).has(treadle, shaft) == ties.has(treadle, shaft)
-      }
-    }
-  }
 }
 
 // Twins can trade places until the shaft's ties are tidy.
@@ -369,7 +344,6 @@ proof fn twins_are_alike(
     tying.swap_is_as_good(state.task, ties, untidy, untidy + 1)
     twins_are_alike(state, chosen, shaft, twins, best, swapped(ties, untidy, untidy + 1))
   } else {
-    prove every at in 0..64 { range_list(0, 64)[at] == at }
     prove is_tidy_at(ties, shaft, twins)
   }
 }

@@ -20,7 +20,6 @@ pub fn search(task: Task) -> Answer? {
   claim task.is_settled_by(result)
 
   var plan: Plan = List.filled(task.sheds.size, none), best: Answer? = none
-  prove every ties: Ties { follows(ties, task, plan) }
   explore(task, edit plan, 0, edit best)
   best
 }
@@ -56,7 +55,6 @@ fn explore(task: Task, edit plan: Plan, used: Size, edit best: Answer?) {
   row = task.sheds[shed].row
   pairs = pairs_to_try(row, bounds, used)
   for tried, pair in pairs {
-    invariant plan == old plan and task.bears_out(best) and is_no_worse(best, old best)
     invariant every ties: Ties {
       every done in pairs[..tried] {
         if follows(ties, task, old plan) and presses(ties, done.first, done.second, row) {
@@ -66,12 +64,6 @@ fn explore(task: Task, edit plan: Plan, used: Size, edit best: Answer?) {
     }
 
     plan[shed] = pair
-    prove every ties: Ties {
-      if follows(ties, task, old plan) and presses(ties, pair.first, pair.second, row) {
-        follows(ties, task, plan)
-      }
-    }
-
     explore(task, edit plan, max(used, pair.second + 1), edit best)
     plan[shed] = none
   }
@@ -98,22 +90,12 @@ fn bounds_of(task: Task, plan: [Pair?]) -> List<Bounds> {
   })
 
   for shed, chosen in plan {
-    invariant are_bounds(task, bounds) and forbid_other_shafts(task, plan[..shed], bounds)
-    invariant every ties: Ties {
-      if follows(ties, task, plan) { is_within(ties, bounds) }
-    }
-
     pair = chosen else continue
     forbid(edit bounds, pair.first, task.sheds[shed].row)
     forbid(edit bounds, pair.second, task.sheds[shed].row)
   }
 
   for shed, chosen in plan {
-    invariant are_bounds(task, bounds) and forbid_other_shafts(task, plan, bounds)
-    invariant every ties: Ties {
-      if follows(ties, task, plan) { is_within(ties, bounds) }
-    }
-
     pair = chosen else continue
     demand(edit bounds, pair.first, pair.second, task.sheds[shed].row)
     demand(edit bounds, pair.second, pair.first, task.sheds[shed].row)
@@ -158,12 +140,6 @@ fn demand(edit bounds: List<Bounds>, treadle: Size, partner: Size, row: [Bool]) 
   }
 
   for shaft, rises in row {
-    invariant every ties: Ties {
-      if is_within(ties, old bounds) and ties.make(treadle, partner, row) {
-        is_within(ties, bounds)
-      }
-    }
-
     if rises and (treadle == partner or not bounds[partner].allowed[shaft]) {
       bounds[treadle].needed[shaft] = true
     }
@@ -257,7 +233,6 @@ fn hardest_shed(task: Task, plan: [Pair?], bounds: [Bounds], used: Size) -> Size
 
   var hardest: Size? = none, lowest = Int.max_value()
   for at, shed in task.sheds {
-    invariant if hardest is some(found) { found < at and plan[found] is none }
     invariant if hardest is none {
       lowest == Int.max_value() and every chosen in plan[..at] { chosen is not none }
     }

@@ -86,8 +86,6 @@ proof fn bounds_let_through(ties: Ties, bounds: [Bounds], first: Size, second: S
   } else {
     can_share(bounds[first], bounds[second], row)
   }
-
-  prove first == second or not (ties.make(first, first, row) or ties.make(second, second, row))
 }
 
 proof fn singles_stay_possible(task: Task, plan: [Pair?], bounds: [Bounds], ties: Ties) {
@@ -117,14 +115,6 @@ proof fn allowed_ties_will_do(
   require rows.size == bounds.size, every at, row in rows { row == bounds[at].allowed }
   require follows(ties, task, plan), is_within(ties, bounds)
   claim task.is_as_good(Ties { rows }, ties)
-
-  prove every at, shed in task.sheds {
-    plan[at] is some(pair) and Ties { rows }.make(pair.first, pair.second, shed.row)
-  }
-
-  prove every shed in task.sheds {
-    if ties.make_alone(shed.row) { Ties { rows }.make_alone(shed.row) }
-  }
 }
 
 proof fn swap_follows_plan(task: Task, plan: [Pair?], used: Size, ties: Ties, a: Int, b: Int) {
@@ -137,8 +127,6 @@ proof fn swap_follows_plan(task: Task, plan: [Pair?], used: Size, ties: Ties, a:
     if chosen is some(pair) {
       presses(swapped(ties, a, b), pair.first, pair.second, task.sheds[shed].row)
     }
-  } by {
-    tying.swap_keeps_shed(ties, a, b, task.sheds[shed].row)
   }
 }
 
@@ -177,9 +165,7 @@ proof fn unused_treadles_are_alike(
   tying.swap_keeps_shed(ties, first, one, row)
   if one == other {
     prove presses(halfway, first, first, row)
-    prove task.rules_out(best, halfway)
   } else {
-    prove presses(halfway, first, other, row)
     second = min(other, max(used, first + 1))
     swap_follows_plan(task, plan, used, halfway, second, other)
     tying.swap_keeps_shed(halfway, second, other, row)
@@ -226,11 +212,6 @@ proof fn needs_take_a_treadle_each(
 ) {
   require are_separate(task, bounds, used, needs), task.is_met_by(ties), is_within(ties, bounds)
   claim needs.size <= task.treadles - used
-
-  prove every need in needs {
-    ties.has(supplier(task, ties, need), need.shaft)
-      and stays_in(ties, supplier(task, ties, need), task.sheds[need.shed].row)
-  }
 
   prove every need in needs { used <= supplier(task, ties, need) } by {
     prove bounds[supplier(task, ties, need)].can_serve(task.sheds[need.shed].row)

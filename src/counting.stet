@@ -27,11 +27,6 @@ pub proof fn swap_keeps_shed(ties: Ties, a: Int, b: Int, row: [Bool]) {
 
   claim if ties.can_make(row) { after.can_make(row) }
   claim ties.make_alone(row) == after.make_alone(row)
-
-  prove every treadle in 0..ties.rows.size {
-    after.make(treadle, treadle, row)
-      == ties.make(traded(treadle, a, b), traded(treadle, a, b), row)
-  }
 }
 
 // The other tie-up makes every shed, with no more picks that take two feet.
@@ -133,12 +128,6 @@ pub proof fn some_shed_takes_two(task: Task, ties: Ties) {
   require task.is_met_by(ties), task.treadles < task.sheds.size
   claim any shed in task.sheds { not ties.make_alone(shed.row) }
 
-  prove every shed in 0..task.sheds.size {
-    if task.is_alone(ties, shed) {
-      range_list(0, task.treadles)[task.pair_of(ties, shed).0] == task.pair_of(ties, shed).0
-    }
-  }
-
   treadles_run_out(task, ties, range_list(0, task.sheds.size), range_list(0, task.treadles))
 }
 
@@ -150,7 +139,6 @@ pub proof fn heaviest_go_alone(task: Task, ties: Ties, sheds: [Int], room: Int) 
 
   if room < sheds.size {
     heaviest_go_alone(task, ties, sheds[1..], room - Int(task.is_alone(ties, sheds[0])))
-    prove task.picks_of(sheds[0]) >= task.picks_of(sheds[room])
   }
 }
 
@@ -161,22 +149,14 @@ spec fn pair_count(treadles: Int) -> Int {
   if treadles <= 0 { 0 } else { pair_count(treadles - 1) + treadles }
 }
 
-proof fn pair_count_grows(few: Int, more: Int) {
-  require 0 <= few < more
-  claim pair_count(few) + few < pair_count(more)
-
-  if few + 1 < more { pair_count_grows(few, more - 1) }
-}
-
 pub proof fn pairs_run_out(task: Task, ties: Ties) {
   require task.is_met_by(ties)
   claim 2 * task.sheds.size <= task.treadles * (task.treadles + 1)
 
+  // Each shed has a pair of its own, and each pair gets a number of its own below the count.
   pairs_differ(task, ties)
   prove every more in 0..=task.treadles {
     every few in 0..more { pair_count(few) + few < pair_count(more) }
-  } by {
-    pair_count_grows(few, more)
   }
 
   pigeonhole_in_range(

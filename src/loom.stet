@@ -49,7 +49,7 @@ spec fn Loom.can_treadle(self, original: Draft, draft: Draft, treadling: Treadli
 
 pub fn Loom.fit(self, original: Draft) -> Fitting {
   // She always gets an answer, unless the stack runs out or a sum overflows. That would take far
-  // more shafts than any loom has.
+  // more shafts or treadles than any loom has.
   claim terminates
   claim never panics except ["deep recursion", prelude.Slice.sum, search.running_totals]
 

@@ -55,11 +55,6 @@ proof fn presses_have_ties(
         and ties.make(presses[pick][0], presses[pick][presses[pick].size - 1], row)
     }
   }
-
-  prove every done in 0..rows.size + 1 {
-    rows[..done].count(row => row.has(true) and not ties.make_alone(row))
-      <= two_footed(presses[..done])
-  }
 }
 
 proof fn ties_have_presses(
@@ -91,12 +86,5 @@ proof fn ties_have_presses(
     every shaft in lift {
       any treadle in presses[pick] { ties.has(treadle, shaft - 1) }
     }
-  } by {
-    prove rows[pick][shaft - 1]
-  }
-
-  prove every done in 0..rows.size + 1 {
-    rows[..done].count(row => row.has(true) and not ties.make_alone(row))
-      == two_footed(presses[..done])
   }
 }

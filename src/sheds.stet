@@ -84,16 +84,6 @@ pub fn different_sheds(rows: [Row]) -> List<Shed> {
       rows.has(shed.row) and shed.row.has(true) and shed.picks <= pick
     }
 
-    invariant every done in rows[..pick] {
-      if done.has(true) {
-        any shed in sheds { shed.row == done }
-      }
-    }
-
-    invariant every ties: Ties {
-      ties.cost(sheds) == rows[..pick].count(done => done.has(true) and not ties.make_alone(done))
-    }
-
     if not row.has(true) { continue }
     if sheds.find_where(shed => shed.row == row) is some(at) {
       sheds[at].picks += 1

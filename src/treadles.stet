@@ -91,11 +91,7 @@ fn Treadles.best_tie_up(self, sheds: [Shed], shafts: Size) -> TieUp? {
     }
   }
 
-  if sheds.size <= @count {
-    rows = sheds.map(shed => shed.row)
-    prove every at, shed in sheds { Ties { rows }.make(at, at, shed.row) }
-    return rows
-  }
+  if sheds.size <= @count { return sheds.map(shed => shed.row) }
 
   task = Task.new(sheds, shafts, @count)
   if @feet == 1 {

@@ -42,10 +42,6 @@ pub spec fn can_give(presses: [Press], lifts: [Set<Shaft>]) -> Bool {
 pub proof fn its_own_tie_up_will_do(treadling: Treadling, lifts: [Set<Shaft>]) {
   require treadling.gives(lifts)
   claim can_give(treadling.presses, lifts)
-
-  prove every treadle, ties in treadling.tie_up {
-    every shaft in ties { can_tie(treadle, shaft, treadling.presses, lifts) }
-  }
 }
 
 // Presses that suit one threading of a cloth suit any other, since each of its shafts can be tied
@@ -59,15 +55,10 @@ pub proof fn any_threading_will_do(presses: [Press], from: Draft, to: Draft) {
       any treadle in presses[pick] { can_tie(treadle, shaft, presses, to.lifts) }
     }
   } by {
-    prove to.raises(shaft)
     if to.threading.find(shaft) is some(end) {
       prove from.is_up(end, pick)
       source = Shaft(from.threading[end])
-      prove every at in 0..presses.size {
-        from.lifts[at].has(source) == to.lifts[at].has(shaft)
-      } by {
-        prove from.is_up(end, at) == to.is_up(end, at)
-      }
+      prove every at in 0..presses.size { from.lifts[at].has(source) == to.lifts[at].has(shaft) }
     }
   }
 }
@@ -134,7 +125,6 @@ fn add_new(edit order: List<Size>, press: [Size], presses: [Press], lifts: [Set<
   new = press
     .filter(treadle => not order.has(treadle))
     .sorted_by(treadle => ties_of(treadle, presses, lifts).keys().sorted())
-  prove every treadle in press { order.has(treadle) or new.has(treadle) }
   for at, treadle in new {
     invariant every each: Size {
       order.has(each) == ((old order).has(each) or new[..at].has(each))
@@ -158,13 +148,7 @@ fn in_order_of_use(presses: [Press], lifts: [Set<Shaft>]) -> List<Size> {
   }
 
   var order = List<Size>()
-  for pick, press in presses {
-    invariant every done in 0..pick {
-      every treadle in presses[done] { order.has(treadle) }
-    }
-
-    add_new(edit order, press, presses, lifts)
-  }
+  for press in presses { add_new(edit order, press, presses, lifts) }
 
   order
 }

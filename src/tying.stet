@@ -59,11 +59,7 @@ pub fn Task.offer(self, tie_up: [List<Bool>], edit best: Answer?) {
   if not @sheds.all(shed => press_for(shed.row, tie_up) is not none) { return }
 
   spec ties = Ties { rows: tie_up }
-  prove every shed in @sheds { tie_up.has(shed.row) == ties.make_alone(shed.row) } by {
-    prove every treadle, row in tie_up {
-      (row == shed.row) == ties.make(treadle, treadle, shed.row)
-    }
-  }
+  prove every shed in @sheds { tie_up.has(shed.row) == ties.make_alone(shed.row) }
 
   two_footed = @sheds.sum(shed => if tie_up.has(shed.row) { 0 } else { shed.picks })
   if best is some(known) and known.two_footed <= two_footed { return }
