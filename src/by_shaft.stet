@@ -28,6 +28,11 @@ fn Group.down(self, raising: u64, choice: Choice) -> Group { @up(~raising, ~choi
 
 fn Group.has_room(self) -> Bool { @sheds.count_ones() <= @pairs.count_ones() }
 
+// Counts the sheds that raise a shaft, or those that don't if they're fewer.
+fn Group.smaller_part(self, raising: u64) -> Int {
+  min((@sheds & raising).count_ones(), (@sheds & ~raising).count_ones())
+}
+
 type Search {
   task: Task,
   pairs: List<Pair>,
@@ -162,7 +167,7 @@ fn Search.explore(
 
   narrowed = @narrow(groups, choices, chosen, best) else return
   twins = @twins(chosen)
-  shaft = hardest_shaft(narrowed, twins) else {
+  shaft = @hardest_shaft(groups, narrowed, twins) else {
     rows = @tie_up(chosen)
     @task.offer(rows, edit best)
     return
@@ -461,16 +466,23 @@ fn still_twins(twins: u64, choice: Choice) -> u64 {
 // Twins could trade places, so if a shaft is tied to just one of them, it may as well be the first.
 fn is_tidy(choice: Choice, twins: u64) -> Bool { twins & ~choice & (choice >> 1) == 0 }
 
-// The shaft with the fewest choices finds a dead end soonest. One that's tied already has none.
-fn hardest_shaft(choices: [List<Choice>], twins: u64) -> Size? {
-  claim never panics
+// A shaft finds a dead end soonest if it has few choices, and splits many sheds off from their
+// groups. One that's tied already has no choices.
+fn Search.hardest_shaft(self, groups: [Group], choices: [List<Choice>], twins: u64) -> Size? {
+  proved require choices.size == @task.shafts
+  claim never panics except [prelude.Slice.sum]
   claim if result is some(shaft) { shaft < choices.size and not choices[shaft].is_empty() }
   claim if result is none {
     every each in choices { each.is_empty() }
   }
 
-  shaft =
-    try choices.find_min_by(each => (each.is_empty(), each.count(choice => is_tidy(choice, twins))))
+  ease = List.filled_by(choices.size, at => {
+    tidy = choices[at].count(choice => is_tidy(choice, twins))
+    split_off = groups.sum(group => group.smaller_part(@raising[at]))
+    (choices[at].is_empty(), 100 * i128(tidy) / (i128(split_off) + 1))
+  })
+
+  shaft = try ease.find_min_by(each => each)
   if choices[shaft].is_empty() { none } else { shaft }
 }
 

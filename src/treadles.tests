@@ -79,3 +79,12 @@ test "summer and winter on sixteen shafts gets its skeleton tie-up" {
   expect Treadles { count: 18, feet: 2 }.plan(draft) is :presses(presses)
     and presses.count(press => press.size == 2) == 28
 }
+
+test "seventeen sheds that each leave down just one or two of eight shafts" {
+  shafts: List<Shaft> = [1, 2, 3, 4, 5, 6, 7, 8]
+  sheds = [111, 175, 251, 237, 190, 191, 235, 125, 250, 123, 63, 187, 249, 239, 189, 246, 127]
+  lifts = sheds.map(shed => shafts.filter(at => (shed >> (at - 1)) & 1 == 1))
+  expect Treadles { count: 10, feet: 2 }.plan(draft_of([1, 2, 3, 4, 5, 6, 7, 8], lifts))
+      is :presses(presses)
+    and presses.count(press => press.size == 2) == 12
+}
