@@ -26,6 +26,9 @@ expect_text out 'The original uses 12 shafts'
 expect_exit 1 --shafts 4 < "$diamonds"
 expect_text out "It won't fit: this cloth needs 6 shafts"
 
+expect_exit 0 "$(dirname "$0")/../examples/summer_and_winter.txt" --shafts 8 --treadles 10
+expect_text out 'Treadles used: 10 of 10. Picks that take two feet: 12 of 24.'
+
 expect_exit 2 missing --shafts 8
 expect_text err 'no such file or folder'
 
