@@ -1,7 +1,12 @@
 # Notes
 
 ## Open questions
-None.
+- What if no shaft can be saved, but her loom can't take her numbers, as with `2 4 6 8` on four shafts,
+  or a shaft of hers that has too few heddles? The ticket's wording would keep them, and rule 3 forbids
+  it. Rule 3 wins, so the whole draft is renumbered.
+- Should she keep her numbers when spreading takes back every shaft that was saved, as with plain weave
+  on `4 3 2 1` and `--heddles 1`? The ticket says that a spread draft's page doesn't change, so it's
+  renumbered, though her own threading would have done as well.
 
 ## Rules that always hold
 1. Each of my floating selvages is still a floating selvage, at the same end, and no other end becomes
@@ -21,6 +26,9 @@ None.
 9. Pressing the treadles as printed gives every crossing of my original, and never takes a treadle or a
    foot that I don't have.
 10. No threading and tie-up that my loom can weave has fewer picks that take two feet.
+11. A draft that fits on just the shafts that it came with is never renumbered for nothing: if no shaft
+    can be saved, and my loom can weave it as I threaded it, each end stays where I put it.
+12. Keeping my numbers changes no crossing of my cloth, and no more picks take two feet.
 
 ## Other rules
 - An end goes through one heddle at most, and the ends keep their order. Long-eyed heddles and pick-up
@@ -30,22 +38,27 @@ None.
   is one, after the note about `-`, which is only printed if the new threading has a `-`.
 - Heddles stay on the shafts where she says they are.
 - A slow search never gives up, and README.md gives the limit.
-- The reduced shafts are numbered in the order that they first appear in the threading.
+- When her numbers are kept, shafts that she skipped stay empty, and the table of heddles has a 0 for
+  each, up to the highest that has ends. A shaft that rises but has no ends is still warned of, and is
+  left out of the new lift plan or tie-up, for rule 8.
+- Unless her numbers are kept, the reduced shafts are numbered in the order that they first appear in the
+  threading.
 - With equal heddles, those numbers stay, and the overflow goes onto the next shafts behind them.
 - With a count for each shaft, the numbers stay if every shaft fits where it is. Otherwise the draft
   moves onto the shafts with the most heddles, the front ones first in a tie, and may leave gaps.
 - A spread shaft's ends go to its shafts in turn, until one is full.
-- A draft that doesn't fit is still printed, on its fewest shafts and with no spreading.
+- A draft that doesn't fit is still printed, on its fewest shafts and with no spreading. It's
+  renumbered, even if only the treadles fall short.
 - The warnings go directly under "The original uses …", the shafts that never rise first, whether or not
   the draft fits. They give her own draft's numbers, once each, from the lowest up.
 - Treadles are only counted if she gives `--treadles`. Her original tie-up doesn't bind the new one, and
-  the threading is what it would be without them.
+  if the draft fits, the threading is what it would be without them.
 - A pick that raises nothing has no shed and presses no treadle, but counts in the total of picks.
 - If there are treadles enough, each different shed gets one. The same shed always gets the same
   treadles, and the same input always gets the same tie-up.
 - The shafts that share a spread shaft's ends are tied alike.
 - Treadles are numbered in the order that they're first pressed. If a pick brings in two new ones, the
-  one with the lowest shaft that the other lacks comes first, by the new draft's numbers.
+  one with the lowest shaft that the other lacks comes first, by the printed shaft numbers.
 - "Treadles used" goes directly under the headline. If none is used, the tie-up is its heading alone.
 - Too few shafts or heddles is reported before too few treadles. Any draft that doesn't fit has a lift
   plan.
