@@ -79,6 +79,12 @@ pub fn Draft.loads(self) -> List<Size> {
   loads
 }
 
+// Returns the same draft, but with no pick raising a shaft that has no ends.
+pub fn Draft.without_empty_lifts(self) -> Draft {
+  threaded = Set.of(@threading.filter_map(place => Shaft.of(place)))
+  Draft { ..self, lifts: @lifts.map(lift => lift.intersection(threaded)) }
+}
+
 pub spec fn Draft.ends_on(self, shaft: Int) -> Int { @threading.count(place => place == shaft) }
 
 pub spec fn Draft.raises(self, shaft: Shaft) -> Bool {

@@ -1,5 +1,5 @@
 // Decides whether a draft fits a weaver's loom, and how.
-import ./draft { Count, Draft, needs_more_than, same_cloth, shafts_taken }
+import ./draft { Count, Draft, needs_more_than, no_shaft, same_cloth, shafts_taken }
 import ./reduction
 import ./sharing
 import ./shortage { duties_of }
@@ -142,6 +142,23 @@ pub fn Loom.fit(self, original: Draft) -> Fitting {
   }
 }
 
+// Says whether the loom has the shafts and the heddles for the draft, just as it's numbered.
+fn Loom.has_room_for(self, draft: Draft) -> Bool {
+  if draft.highest_shaft() > @shafts { return false }
+
+  // Her numbers can be far apart, so only the shafts that have ends are counted.
+  var loads = Map<Int, Int>()
+  for place in draft.threading {
+    if place != no_shaft { loads.increment(place) }
+  }
+
+  match @heddles {
+    :plenty => true
+    :on_each_shaft(count) => loads.all((_, load) => load <= count)
+    :by_shaft(counts) => loads.all((shaft, load) => load <= counts[shaft - 1])
+  }
+}
+
 // Fits the draft to the loom's shafts and heddles, and leaves its treadles out of it.
 fn Loom.thread(self, original: Draft) -> Fitting {
   claim result.treadling is none and result.verdict is not :too_few_treadles(_)
@@ -188,6 +205,11 @@ fn Loom.thread(self, original: Draft) -> Fitting {
   fewest_shafts = reduced.highest_shaft()
   if fewest_shafts > @shafts {
     return Fitting { verdict: :too_few_shafts, draft: reduced, fewest_shafts }
+  }
+
+  // If no shaft can be saved, and her own threading will do, she needn't rethread.
+  if fewest_shafts == original.shafts_used() and @has_room_for(original) {
+    return Fitting { verdict: :fits, draft: original.without_empty_lifts(), fewest_shafts }
   }
 
   loads = reduced.loads()

@@ -121,3 +121,34 @@ test "a loom can be as large as she likes" {
   most = Int.max_value()
   expect Loom { shafts: most, heddles: :on_each_shaft(each(1, most)) }.fit(draft).draft == draft
 }
+
+test "her numbers aren't kept on a shaft or a heddle that she doesn't have" {
+  draft = draft_of([4, 2, 4], [[4], [2]])
+  loom = each(
+    Loom { shafts: 3, heddles: :plenty },
+    Loom { shafts: 3, heddles: :on_each_shaft(2) },
+    Loom { shafts: 3, heddles: :by_shaft([2, 2, 2]) },
+    Loom { shafts: 4, heddles: :by_shaft([2, 2, 2, 1]) },
+  )
+  expect loom.fit(draft)
+    == Fitting { verdict: :fits, draft: draft_of([1, 2, 1], [[1], [2]]), fewest_shafts: 2 }
+
+  // Shaft 2 has no heddles, so the draft moves to the shafts that have.
+  expect Loom { shafts: 4, heddles: :by_shaft([0, 0, 2, 2]) }.fit(draft).draft
+    == draft_of([4, 3, 4], [[4], [3]])
+}
+
+test "with her numbers kept, a shaft that has no ends doesn't rise" {
+  draft = draft_of([3, 1], [[3, 2], [1, 9], [2]])
+  treadles: Treadles? = each(none, Treadles { count: 2, feet: 1 })
+  expect Loom { shafts: 3, heddles: :plenty, treadles }.fit(draft).draft
+    == draft_of([3, 1], [[3], [1], []])
+}
+
+test "her numbers can be as large as she likes" {
+  most = Int.max_value()
+  draft = draft_of([most, 1], [[most], [1]])
+  heddles: Heddles = each(:plenty, :on_each_shaft(1))
+  expect Loom { shafts: most, heddles }.fit(draft).draft == draft
+  expect Loom { shafts: 2, heddles }.fit(draft).draft == draft_of([1, 2], [[1], [2]])
+}

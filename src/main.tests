@@ -787,8 +787,8 @@ test "summer and winter gets a skeleton tie-up" with scenarios {
 
     Shaft  Heddles needed
         1               6
-        2               2
-        3               6
+        2               6
+        3               2
         4               2
         5               2
         6               2
@@ -796,20 +796,20 @@ test "summer and winter gets a skeleton tie-up" with scenarios {
         8               2
 
     Threading, from left to right
-    threading: 1 2 3 2 1 4 3 4 1 5 3 5 1 6 3 6 1 7 3 7  # ends 1 to 20
-    threading: 1 8 3 8                                  # ends 21 to 24
+    threading: 1 3 2 3 1 4 2 4 1 5 2 5 1 6 2 6 1 7 2 7  # ends 1 to 20
+    threading: 1 8 2 8                                  # ends 21 to 24
 
     Tie-up: the shafts that each treadle raises
-    tieup: 1+3          # treadle 1
+    tieup: 1+2          # treadle 1
     tieup: 1            # treadle 2
-    tieup: 2+4          # treadle 3
-    tieup: 2+4+5+6+7+8  # treadle 4
-    tieup: 3            # treadle 5
+    tieup: 3+4          # treadle 3
+    tieup: 3+4+5+6+7+8  # treadle 4
+    tieup: 2            # treadle 5
     tieup: 4+5          # treadle 6
     tieup: 5+6          # treadle 7
     tieup: 6+7          # treadle 8
     tieup: 7+8          # treadle 9
-    tieup: 2+8          # treadle 10
+    tieup: 3+8          # treadle 10
 
     Treadling: the treadles to press
     treadling: 1     # pick 1
@@ -1158,5 +1158,337 @@ test "pressing the treadles as printed weaves her cloth, with the treadles and f
         }
       }
     }
+  })
+}
+
+test "a draft that can save no shaft keeps her numbers" with scenarios {
+  input = """
+    threading: 4 3 2 1 x2
+    tieup: 1+2 2+3 3+4 4+1
+    treadling: 1 2 3 4
+    """
+  page = """
+    It fits, on 4 shafts.
+    The original uses 4 shafts, and your loom has 4.
+
+    Shaft  Heddles needed
+        1               2
+        2               2
+        3               2
+        4               2
+
+    Threading, from left to right
+    threading: 4 3 2 1 4 3 2 1  # ends 1 to 8
+
+    Lift plan: the shafts to raise
+    liftplan: 1+2  # pick 1
+    liftplan: 2+3  # pick 2
+    liftplan: 3+4  # pick 3
+    liftplan: 1+4  # pick 4
+
+    Cloth, with █ where the warp is on top and · where the weft is
+    1 ··██··██
+    2 ·██··██·
+    3 ██··██··
+    4 █··██··█
+
+    """
+  with_tool(() => {
+    expect run_command("--shafts 4", input: input) == CommandResult { stdout: page }
+  })
+}
+
+test "with her numbers, ends marked f or - stay as they are, and the tie-up goes by them"
+    with scenarios {
+  input = """
+    # Huck, with floating selvages.
+    threading: f 1 3 1 3 1 - 2 4 2 4 2 f
+    tieup: 1+4 2+3 1 2
+    treadling: 1 2 3 2 1 4
+    """
+  page = """
+    It fits, on 4 shafts.
+    Treadles used: 4 of 6. Picks that take two feet: 0 of 6.
+    The original uses 4 shafts, and your loom has 4.
+
+    Shaft  Heddles needed
+        1               3
+        2               3
+        3               2
+        4               2
+
+    Threading, from left to right
+    threading: f 1 3 1 3 1 - 2 4 2 4 2 f  # ends 1 to 13
+    An end marked - never rises. Leave it out of the heddles, and pass the shuttle over it.
+    An end marked f is a floating selvage, shown as | in the cloth.
+    Leave it out of the heddles, and weave it in by hand on every pick.
+
+    Tie-up: the shafts that each treadle raises
+    tieup: 1+4  # treadle 1
+    tieup: 2+3  # treadle 2
+    tieup: 1    # treadle 3
+    tieup: 2    # treadle 4
+
+    Treadling: the treadles to press
+    treadling: 1  # pick 1
+    treadling: 2  # pick 2
+    treadling: 3  # pick 3
+    treadling: 2  # pick 4
+    treadling: 1  # pick 5
+    treadling: 4  # pick 6
+
+    Cloth, with █ where the warp is on top and · where the weft is
+    1 |█·█·█··█·█·|
+    2 |·█·█··█·█·█|
+    3 |█·█·█······|
+    4 |·█·█··█·█·█|
+    5 |█·█·█··█·█·|
+    6 |······█·█·█|
+
+    """
+  with_tool(() => {
+    expect run_command("--shafts 4 --treadles 6", input: input) == CommandResult { stdout: page }
+  })
+}
+
+test "shafts that she skipped stay empty" with scenarios {
+  input = """
+    threading: 2 4 6 8 x2
+    liftplan: 2+4 4+6 6+8 2+8
+    """
+  page = """
+    It fits, on 4 shafts.
+    The original uses 4 shafts, and your loom has 8.
+
+    Shaft  Heddles needed
+        1               0
+        2               2
+        3               0
+        4               2
+        5               0
+        6               2
+        7               0
+        8               2
+
+    Threading, from left to right
+    threading: 2 4 6 8 2 4 6 8  # ends 1 to 8
+
+    Lift plan: the shafts to raise
+    liftplan: 2+4  # pick 1
+    liftplan: 4+6  # pick 2
+    liftplan: 6+8  # pick 3
+    liftplan: 2+8  # pick 4
+
+    Cloth, with █ where the warp is on top and · where the weft is
+    1 ██··██··
+    2 ·██··██·
+    3 ··██··██
+    4 █··██··█
+
+    """
+  with_tool(() => {
+    expect run_command("--shafts 8 --heddles 2", input: input) == CommandResult { stdout: page }
+  })
+}
+
+test "her numbers are kept if each of her shafts has heddles enough" with scenarios {
+  input = """
+    threading: 3 4 3 1 3 4 3 2
+    liftplan: 3 1+2+4 3+4 1+3
+    """
+  page = """
+    It fits, on 4 shafts.
+    The original uses 4 shafts, and your loom has 5.
+
+    Shaft  Heddles needed
+        1               1
+        2               1
+        3               4
+        4               2
+
+    Threading, from left to right
+    threading: 3 4 3 1 3 4 3 2  # ends 1 to 8
+
+    Lift plan: the shafts to raise
+    liftplan: 3      # pick 1
+    liftplan: 1+2+4  # pick 2
+    liftplan: 3+4    # pick 3
+    liftplan: 1+3    # pick 4
+
+    Cloth, with █ where the warp is on top and · where the weft is
+    1 █·█·█·█·
+    2 ·█·█·█·█
+    3 ███·███·
+    4 █·███·█·
+
+    """
+  with_tool(() => {
+    expect run_command("--shafts 5 --heddles 1,1,4,2,9", input: input)
+      == CommandResult { stdout: page }
+  })
+}
+
+test "her numbers settle which of two new treadles comes first" with scenarios {
+  input = """
+    threading: 4 3 2 1 x2
+    liftplan: 1+4 2+3 1 2 3 4
+    liftplan: 1 2 3 4
+    """
+  page = """
+    It fits, on 4 shafts.
+    Treadles used: 4 of 4. Picks that take two feet: 2 of 10.
+    The original uses 4 shafts, and your loom has 4.
+
+    Shaft  Heddles needed
+        1               2
+        2               2
+        3               2
+        4               2
+
+    Threading, from left to right
+    threading: 4 3 2 1 4 3 2 1  # ends 1 to 8
+
+    Tie-up: the shafts that each treadle raises
+    tieup: 1  # treadle 1
+    tieup: 4  # treadle 2
+    tieup: 2  # treadle 3
+    tieup: 3  # treadle 4
+
+    Treadling: the treadles to press
+    treadling: 1+2  # pick 1
+    treadling: 3+4  # pick 2
+    treadling: 1    # pick 3
+    treadling: 3    # pick 4
+    treadling: 4    # pick 5
+    treadling: 2    # pick 6
+    treadling: 1    # pick 7
+    treadling: 3    # pick 8
+    treadling: 4    # pick 9
+    treadling: 2    # pick 10
+
+    Cloth, with █ where the warp is on top and · where the weft is
+     1 █··██··█
+     2 ·██··██·
+     3 ···█···█
+     4 ··█···█·
+     5 ·█···█··
+     6 █···█···
+     7 ···█···█
+     8 ··█···█·
+     9 ·█···█··
+    10 █···█···
+
+    """
+  with_tool(() => {
+    expect run_command("--shafts 4 --treadles 4", input: input) == CommandResult { stdout: page }
+  })
+}
+
+test "a draft that saves a shaft is renumbered" with scenarios {
+  input = """
+    threading: 6 5 4 3 2 1
+    liftplan: 1+2+5+6 2+3+6 3+4 1+4+5
+    """
+  page = """
+    It fits, on 4 shafts.
+    The original uses 6 shafts, and your loom has 8.
+
+    Shaft  Heddles needed
+        1               2
+        2               2
+        3               1
+        4               1
+
+    Threading, from left to right
+    threading: 1 2 3 4 1 2  # ends 1 to 6
+
+    Lift plan: the shafts to raise
+    liftplan: 1+2  # pick 1
+    liftplan: 1+4  # pick 2
+    liftplan: 3+4  # pick 3
+    liftplan: 2+3  # pick 4
+
+    Cloth, with █ where the warp is on top and · where the weft is
+    1 ██··██
+    2 █··██·
+    3 ··██··
+    4 ·██··█
+
+    """
+  with_tool(() => {
+    expect run_command("--shafts 8", input: input) == CommandResult { stdout: page }
+  })
+}
+
+test "a draft that's spread is renumbered" with scenarios {
+  input = """
+    threading: 3 2 3 1 3 2
+    liftplan: 3 1+2 2+3
+    """
+  page = """
+    It fits, on 4 shafts: 3 for the cloth, and 1 more to have enough heddles.
+    The original uses 3 shafts, and your loom has 4.
+
+    Shaft  Heddles needed
+        1               2
+        2               2
+        3               1
+        4               1
+
+    Threading, from left to right
+    threading: 1 2 4 3 1 2  # ends 1 to 6
+
+    Lift plan: the shafts to raise
+    liftplan: 1+4    # pick 1
+    liftplan: 2+3    # pick 2
+    liftplan: 1+2+4  # pick 3
+
+    Cloth, with █ where the warp is on top and · where the weft is
+    1 █·█·█·
+    2 ·█·█·█
+    3 ███·██
+
+    """
+  with_tool(() => {
+    expect run_command("--shafts 4 --heddles 2", input: input) == CommandResult { stdout: page }
+  })
+}
+
+test "a draft with too few treadles is renumbered" with scenarios {
+  input = """
+    threading: 4 3 2 1 x2
+    tieup: 1+2 2+3 3+4 4+1
+    treadling: 1 2 3 4
+    """
+  page = """
+    It won't fit: there are too few treadles for its 4 different sheds, however they're tied.
+    The original uses 4 shafts, and your loom has 4.
+    Here is the draft for a loom that could weave it.
+
+    Shaft  Heddles needed
+        1               2
+        2               2
+        3               2
+        4               2
+
+    Threading, from left to right
+    threading: 1 2 3 4 1 2 3 4  # ends 1 to 8
+
+    Lift plan: the shafts to raise
+    liftplan: 3+4  # pick 1
+    liftplan: 2+3  # pick 2
+    liftplan: 1+2  # pick 3
+    liftplan: 1+4  # pick 4
+
+    Cloth, with █ where the warp is on top and · where the weft is
+    1 ··██··██
+    2 ·██··██·
+    3 ██··██··
+    4 █··██··█
+
+    """
+  with_tool(() => {
+    expect run_command("--shafts 4 --treadles 3 --feet 1", input: input)
+      == CommandResult { exit_code: 1, stdout: page }
   })
 }
