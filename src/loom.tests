@@ -43,6 +43,19 @@ fn fewest_by_trying(cloth: [List<Bool>], heddles: [Int], start: List<Place>) -> 
     .min()
 }
 
+// She keeps her numbers if it fits on as many shafts as she used, none of them spare, and her loom
+// has room for them. Otherwise they make no difference.
+fn expect_numbering(draft: Draft, loom: Loom, fitting: Fitting) {
+  used = fitting.draft.shafts_used()
+  if used == fitting.fewest_shafts
+      and used == draft.shafts_used()
+      and has_room(heddle_list(loom, draft.threading.size), draft.threading) {
+    expect fitting.draft.threading == draft.threading
+  } else {
+    expect fitting == loom.fit(reduction.reduce(draft))
+  }
+}
+
 fn expect_best_fit(draft: Draft, loom: Loom) {
   cloth = Guild.drawdown(draft)
   heddles = heddle_list(loom, draft.threading.size)
@@ -53,6 +66,7 @@ fn expect_best_fit(draft: Draft, loom: Loom) {
   if fewest_by_trying(cloth, heddles, []) is some(fewest) {
     expect fitting.verdict == :fits and has_room(heddles, fitting.draft.threading)
     expect fitting.draft.shafts_used() == fewest
+    expect_numbering(draft, loom, fitting)
   } else {
     with_plenty = List.filled(loom.shafts, Int(draft.threading.size))
     is_short_of_shafts = fewest_by_trying(cloth, with_plenty, []) is none
@@ -86,6 +100,20 @@ test "with unequal heddles, it does as well as trying every threading" (seed: u6
   expect_best_fit(disguised(rng.next(), ends: 7, picks: 3, shafts: 6, kinds: 3), Loom {
     shafts,
     heddles: :by_shaft(counts),
+  })
+}
+
+// These drafts have few enough shafts that the loom can often take them as they are.
+test "with few shafts to save, it does as well as trying every threading" (seed: u64, shafts: Few) {
+  var rng = random.new(seed)
+  heddles: Heddles = each(
+    :plenty,
+    :on_each_shaft(rng.between(1, 4)),
+    :by_shaft(List.filled_by(shafts, _ => HeddleCount(rng.between(0, 4)))),
+  )
+  expect_best_fit(disguised(rng.next(), ends: 5, picks: 4, shafts: 4, kinds: 12), Loom {
+    shafts,
+    heddles,
   })
 }
 

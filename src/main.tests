@@ -1492,3 +1492,40 @@ test "a draft with too few treadles is renumbered" with scenarios {
       == CommandResult { exit_code: 1, stdout: page }
   })
 }
+
+// Returns the job with each shaft's number changed to the one that `numbers` has in its place.
+fn Job.renumbered(self, numbers: [Int]) -> Job {
+  Job {
+    ..self,
+    ends: @ends.map(end => if end.to_int() is some(shaft) { "{numbers[shaft - 1]}" } else { end }),
+    tie_up: @tie_up.map(shafts => shafts.map(shaft => numbers[shaft - 1])),
+  }
+}
+
+test "however she numbers her shafts, she gets the same cloth and as few two-footed picks" (
+  seed: u64,
+) with scenarios {
+  var rng = random.new(seed ^ 1)
+  var numbers = List.filled_by(8, at => Int(at + 1))
+  rng.shuffle(edit numbers)
+  job = Job { ..made_up_floor_job(seed), options: "--shafts 8 --treadles {rng.between(4, 7)}" }
+  hers = job.renumbered(numbers)
+
+  // The loom has no shafts with these numbers, so this one is never kept.
+  too_high = job.renumbered(numbers.map(shaft => shaft + 8))
+  used = Set.of(job.ends.filter_map(end => end.to_int())).size
+  with_tool(() => {
+    (page, other) = (hers.page(), too_high.page())
+    expect page.lines()[..2] == other.lines()[..2]
+    if not page.starts_with("It fits, on {used.with_noun("shaft", "shafts")}.") {
+      expect draft_on(page) == draft_on(other)
+      return
+    }
+
+    expect threading_on(page) == hers.ends
+    expect_numbered_by_first_use(numbers_on(page, "tieup"), numbers_on(page, "treadling"))
+    again = run_command("--shafts 8", input: draft_on(page)).stdout
+    expect picture_on(page) == job.picture() and picture_on(again) == job.picture()
+    expect not again.contains("Check your draft")
+  })
+}

@@ -60,3 +60,12 @@ join_panels < warned | cmp - edged_cloth
 grep -E '^(threading|liftplan):' warned | "$PROGRAM" --shafts 16 > again
 test "$(grep -c '^Check' again)" -eq 0
 join_panels < again | cmp - edged_cloth
+
+# On 16 shafts, with every other number skipped, none can be saved. So each end stays where it is.
+awk '$1 == "threading:" { print $1, ($2 - 1) % 16 * 2 + 2 }
+$1 == "liftplan:" { split($2, lift, "+"); print $1, 2 * lift[1] "+" 2 * lift[3] }' draft > skipping
+"$PROGRAM" skipping --shafts 32 --heddles 150 > kept
+grep -qF 'It fits, on 16 shafts.' kept
+sed -n 's/^threading: //p' skipping > hers
+sed -n 's/^threading:\(.*\)#.*/\1/p' kept | tr -s ' ' '\n' | grep . | cmp - hers
+join_panels < kept | cmp - joined
