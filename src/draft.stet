@@ -81,6 +81,15 @@ pub fn Draft.loads(self) -> List<Size> {
 
 // Returns the same draft, but with no pick raising a shaft that has no ends.
 pub fn Draft.without_empty_lifts(self) -> Draft {
+  claim same_cloth(self, result) and result.threading == @threading
+  claim every shaft: Shaft {
+    result.raises(shaft) == (@raises(shaft) and @threading.has(shaft))
+  }
+
+  claim every top: Place {
+    if @fits_on(top) { result.lifts_within(top) }
+  }
+
   threaded = Set.of(@threading.filter_map(place => Shaft.of(place)))
   Draft { ..self, lifts: @lifts.map(lift => lift.intersection(threaded)) }
 }

@@ -1,5 +1,5 @@
 // Decides whether a draft fits a weaver's loom, and how.
-import ./draft { Count, Draft, needs_more_than, no_shaft, same_cloth, shafts_taken }
+import ./draft { Count, Draft, Shaft, needs_more_than, no_shaft, same_cloth, shafts_taken }
 import ./reduction
 import ./sharing
 import ./shortage { duties_of }
@@ -30,6 +30,11 @@ spec fn Loom.can_weave(self, draft: Draft) -> Bool {
     :on_each_shaft(count) => every index in 0..@shafts { draft.ends_on(index + 1) <= count }
     :by_shaft(counts) => every index, count in counts { draft.ends_on(index + 1) <= count }
   }
+}
+
+// Her draft uses just the shafts that its cloth needs, and the loom can weave it as it's numbered.
+spec fn Loom.can_keep(self, original: Draft, fewest_shafts: Int) -> Bool {
+  @can_weave(original) and shafts_taken(original.threading, @shafts) == fewest_shafts
 }
 
 // The treadling takes no treadle and no foot that the loom doesn't have.
@@ -95,7 +100,9 @@ pub fn Loom.fit(self, original: Draft) -> Fitting {
     }
   }
 
-  claim if result.verdict is :fits { result.fewest_shafts <= result.draft.shafts_used() }
+  claim if result.verdict is :fits {
+    result.fewest_shafts <= shafts_taken(result.draft.threading, @shafts)
+  }
 
   claim if result.verdict is :too_few_shafts { needs_more_than(original, @shafts) }
   claim if result.verdict is :too_few_heddles {
@@ -105,8 +112,20 @@ pub fn Loom.fit(self, original: Draft) -> Fitting {
   // Some threading gives the cloth on `fewest_shafts`, and none does on fewer.
   claim not needs_more_than(original, result.fewest_shafts)
   claim if result.fewest_shafts > 0 { needs_more_than(original, result.fewest_shafts - 1) }
-  claim if @heddles is :plenty or result.verdict is not :fits {
+  claim if result.verdict is not :fits { result.draft.fits_on(result.fewest_shafts) }
+  claim if @heddles is :plenty and not @can_keep(original, result.fewest_shafts) {
     result.draft.fits_on(result.fewest_shafts)
+  }
+
+  // If no shaft can be saved and her own threading will do, each end stays where she put it.
+  claim if result.verdict is :fits and @can_keep(original, result.fewest_shafts) {
+    result.draft.threading == original.threading
+  }
+
+  // She's only asked to rethread if her loom can't weave hers, or the cloth needs fewer shafts.
+  claim if result.verdict is :fits and result.draft.threading != original.threading {
+    not @can_weave(original)
+      or not needs_more_than(original, shafts_taken(original.threading, @shafts) - 1)
   }
 
   threaded = @thread(original)
@@ -144,11 +163,19 @@ pub fn Loom.fit(self, original: Draft) -> Fitting {
 
 // Says whether the loom has the shafts and the heddles for the draft, just as it's numbered.
 fn Loom.has_room_for(self, draft: Draft) -> Bool {
+  claim never panics
+  claim result == @can_weave(draft)
+
   if draft.highest_shaft() > @shafts { return false }
 
   // Her numbers can be far apart, so only the shafts that have ends are counted.
   var loads = Map<Int, Int>()
-  for place in draft.threading {
+  for end, place in draft.threading {
+    invariant every shaft, load in loads { 1 <= shaft <= @shafts and load <= end }
+    invariant every shaft: Shaft {
+      (loads.get(shaft) else 0) == draft.threading[..end].count(done => done == shaft)
+    }
+
     if place != no_shaft { loads.increment(place) }
   }
 
@@ -187,7 +214,9 @@ fn Loom.thread(self, original: Draft) -> Fitting {
     }
   }
 
-  claim if result.verdict is :fits { result.fewest_shafts <= result.draft.shafts_used() }
+  claim if result.verdict is :fits {
+    result.fewest_shafts <= shafts_taken(result.draft.threading, @shafts)
+  }
 
   claim if result.verdict is :too_few_shafts { needs_more_than(original, @shafts) }
   claim if result.verdict is :too_few_heddles {
@@ -197,8 +226,17 @@ fn Loom.thread(self, original: Draft) -> Fitting {
   // Some threading gives the cloth on `fewest_shafts`, and none does on fewer.
   claim not needs_more_than(original, result.fewest_shafts)
   claim if result.fewest_shafts > 0 { needs_more_than(original, result.fewest_shafts - 1) }
-  claim if @heddles is :plenty or result.verdict is not :fits {
+  claim if result.verdict is not :fits { result.draft.fits_on(result.fewest_shafts) }
+  claim if @heddles is :plenty and not @can_keep(original, result.fewest_shafts) {
     result.draft.fits_on(result.fewest_shafts)
+  }
+
+  claim if @can_keep(original, result.fewest_shafts) {
+    result.verdict is :fits and result.draft.threading == original.threading
+  }
+
+  claim if @can_weave(original) {
+    result.fewest_shafts <= shafts_taken(original.threading, @shafts)
   }
 
   reduced = reduction.reduce(original)
@@ -209,7 +247,19 @@ fn Loom.thread(self, original: Draft) -> Fitting {
 
   // If no shaft can be saved, and her own threading will do, she needn't rethread.
   if fewest_shafts == original.shafts_used() and @has_room_for(original) {
+    prove every shaft: Shaft {
+      if original.threading.has(shaft) { original.raises(shaft) }
+    } by {
+      if not original.raises(shaft) {
+        shortage.idle_shaft_is_saved(original, reduced, shaft, @shafts)
+      }
+    }
+
     return Fitting { verdict: :fits, draft: original.without_empty_lifts(), fewest_shafts }
+  }
+
+  prove fewest_shafts <= shafts_taken(reduced.threading, @shafts) by {
+    prove reduced.fits_on(shafts_taken(reduced.threading, @shafts))
   }
 
   loads = reduced.loads()
@@ -243,5 +293,11 @@ fn Loom.thread(self, original: Draft) -> Fitting {
   }
 
   duties = shared else return Fitting { verdict: :too_few_heddles, draft: reduced, fewest_shafts }
-  Fitting { verdict: :fits, draft: spreading.spread(reduced, duties), fewest_shafts }
+  spread = spreading.spread(reduced, duties)
+
+  // No threading takes fewer shafts than are on duty, so this one leaves none of them empty.
+  prove same_cloth(original, spread) and @can_weave(spread)
+  prove shafts_on_duty(duties) <= shafts_taken(spread.threading, @shafts)
+  prove fewest_shafts <= shafts_taken(spread.threading, @shafts)
+  Fitting { verdict: :fits, draft: spread, fewest_shafts }
 }

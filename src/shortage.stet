@@ -5,7 +5,9 @@
 // `reduced` is the reduced threading, and `other` is any threading of the same cloth. Each of the
 // other's shafts holds ends from just one reduced shaft. So if its shafts are taken one at a time,
 // each adds at most one to the count of shafts that the ends so far need.
-import ./draft { Place, no_shaft, shafts_taken }
+import ./draft {
+  Draft, Place, Shaft, distinct_shafts_are_taken, is_taken, no_shaft, same_cloth, shafts_taken,
+}
 import ./sharing { is_sharing }
 import ./spreading { Duty, HeddleCount, heddles_for, shafts_on_duty }
 
@@ -180,4 +182,42 @@ pub proof fn threading_is_a_sharing(
   } by {
     duties_hold_placed(other, reduced, heddles, index + 1, heddles.size)
   }
+}
+
+// Each reduced shaft has its ends on shafts of the other threading that no other one has. So if
+// `idle` only holds ends that the reduced threading leaves loose, that's one more shaft besides.
+proof fn loose_ends_add_a_shaft(
+  other: [Place],
+  reduced: [Place],
+  count: Int,
+  idle: Shaft,
+  top: Int,
+) {
+  require refines(other, reduced), count >= 0, every place in other { place <= top }
+  require every shaft in 1..=count { is_taken(reduced, shaft) }
+  require is_taken(other, idle), owner_of(other, reduced, idle) == no_shaft
+  claim count < shafts_taken(other, top)
+
+  shafts = range_list(0, count + 1)
+    .map(source => if source == 0 { Int(idle) } else { Int(owner_of(reduced, other, source)) })
+  prove every source, shaft in shafts {
+    1 <= shaft <= top and is_taken(other, shaft) and owner_of(other, reduced, shaft) == source
+  }
+
+  distinct_shafts_are_taken(shafts, other, top)
+}
+
+// A shaft that has ends but never rises is always saved.
+pub proof fn idle_shaft_is_saved(original: Draft, reduced: Draft, idle: Shaft, top: Int) {
+  require same_cloth(original, reduced), refines(original.threading, reduced.threading)
+  require reduced.has_no_slips()
+  require every shaft in 1..=reduced.highest_shaft() { reduced.threading.has(shaft) }
+  require original.threading.has(idle), not original.raises(idle), original.fits_on(top)
+  claim reduced.highest_shaft() < shafts_taken(original.threading, top)
+
+  prove every end, place in original.threading {
+    if place == idle { reduced.threading[end] == no_shaft }
+  }
+
+  loose_ends_add_a_shaft(original.threading, reduced.threading, reduced.highest_shaft(), idle, top)
 }
