@@ -154,9 +154,15 @@ pub fn Loom.fit(self, original: Draft) -> Fitting {
     :presses(presses) => {
       proof tied.any_threading_will_do(presses, reduced, threaded.draft)
       treadling = Treadling.of(presses, threaded.draft.lifts)
+      lifts = treadling.lifts()
+
+      // The treadles raise just what the lift plan did.
+      prove every pick, lift in lifts {
+        every shaft: Shaft { lift.has(shaft) == threaded.draft.lifts[pick].has(shaft) }
+      }
 
       // The guild's code checks this draft, so it has to have what the treadles really raise.
-      Fitting { ..threaded, draft: Draft { ..threaded.draft, lifts: treadling.lifts() }, treadling }
+      Fitting { ..threaded, draft: Draft { ..threaded.draft, lifts }, treadling }
     }
   }
 }

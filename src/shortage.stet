@@ -200,6 +200,8 @@ proof fn loose_ends_add_a_shaft(
 
   shafts = range_list(0, count + 1)
     .map(source => if source == 0 { Int(idle) } else { Int(owner_of(reduced, other, source)) })
+
+  // Each of these shafts has a different owner, so none is listed twice.
   prove every source, shaft in shafts {
     1 <= shaft <= top and is_taken(other, shaft) and owner_of(other, reduced, shaft) == source
   }
@@ -214,10 +216,6 @@ pub proof fn idle_shaft_is_saved(original: Draft, reduced: Draft, idle: Shaft, t
   require every shaft in 1..=reduced.highest_shaft() { reduced.threading.has(shaft) }
   require original.threading.has(idle), not original.raises(idle), original.fits_on(top)
   claim reduced.highest_shaft() < shafts_taken(original.threading, top)
-
-  prove every end, place in original.threading {
-    if place == idle { reduced.threading[end] == no_shaft }
-  }
 
   loose_ends_add_a_shaft(original.threading, reduced.threading, reduced.highest_shaft(), idle, top)
 }
