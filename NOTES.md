@@ -7,6 +7,8 @@
 - Should she keep her numbers when spreading takes back every shaft that was saved, as with plain weave
   on `4 3 2 1` and `--heddles 1`? The ticket says that a spread draft's page doesn't change, so it's
   renumbered, though her own threading would have done as well.
+- Should the table of heddles leave out a very long run of empty shafts? The ticket gives it every row and
+  no limit, so a kept shaft numbered in the billions, on a loom said to be that large, runs out of memory.
 
 ## Rules that always hold
 1. Each of my floating selvages is still a floating selvage, at the same end, and no other end becomes
