@@ -161,6 +161,10 @@ pub fn Loom.fit(self, original: Draft) -> Fitting {
         every shaft: Shaft { lift.has(shaft) == threaded.draft.lifts[pick].has(shaft) }
       }
 
+      prove every pick, lift in lifts {
+        every shaft in lift { threaded.draft.lifts[pick].has(shaft) and shaft <= @shafts }
+      }
+
       // The guild's code checks this draft, so it has to have what the treadles really raise.
       Fitting { ..threaded, draft: Draft { ..threaded.draft, lifts }, treadling }
     }
