@@ -1,5 +1,6 @@
 // These tests run the real main, and the guild's real Rust code, on a simulated machine.
 import random
+import sim
 import system { FakeDisk, FakeEnv, FakeLog, FakeStdout }
 import server/scenarios { CommandResult, run_command }
 import ./made_up { Sketch }
@@ -164,6 +165,30 @@ test "nothing is printed if the guild's code draws a different cloth"
   ])
   expect main() == 3 and Stdout.out == ""
   expect Log.lines.any(line => line.contains("draws a different cloth"))
+}
+
+// Dies on any draft that uses this many shafts, as a call does when the guild's process has ended.
+type DyingGuild { shafts: Int }
+
+DyingGuild is Guild {
+  fn drawdown(self, draft: Draft) -> Drawdown {
+    if draft.shafts_used() == @shafts { panic("the guild's process ended") }
+    []
+  }
+
+  fn reduce(self, draft: Draft) -> Draft { draft }
+}
+
+test "nothing is printed if the guild's code dies, on either draft and whatever the verdict"
+    with Env = FakeEnv.new(),
+      Fs, Disk = disk_with_draft(),
+      Log = FakeLog.new(),
+      Stdout, Console = FakeStdout.new() {
+  sim.allow_panics(1)
+  Env.arguments = ["plain", "--shafts", each("8", "1"), "--treadles", each("2", "1")]
+  with Guild = DyingGuild { shafts: each(4, 2) } { expect main() == 3 and Stdout.out == "" }
+
+  expect Log.lines.any(line => line.contains("the guild's code couldn't check the cloth"))
 }
 
 test "the guild's code is given her draft and the new one"
