@@ -64,6 +64,8 @@
 - "Treadles used" goes directly under the headline. If none is used, the tie-up is its heading alone.
 - Too few shafts or heddles is reported before too few treadles. Any draft that doesn't fit has a lift
   plan.
+- If the guild's code dies, the plain message is the last line on standard error, after the runtime's
+  own report of the crash.
 - `--feet` without `--treadles` is a mistake.
 - A draft needs at least one end and one pick. Headings may be in either case.
 - A line, and so a comment, ends at any of Unicode's line endings, such as a bare carriage return.

@@ -4,6 +4,7 @@
 import cli
 import io
 import system
+import tasks
 import ./draft { Count, Draft }
 import ./guild { Drawdown, Guild }
 import ./loom { Heddles, Loom }
@@ -34,7 +35,7 @@ const exit_does_not_fit = 1
 const exit_bad_input = 2
 const exit_no_answer = 3
 
-type Failure = bad_input(Text) | cloth_differs | write_failed(Text)
+type Failure = bad_input(Text) | cloth_differs | cloth_unchecked | write_failed(Text)
 
 // Returns none unless the text is one count for all the shafts, or a count for each.
 fn parse_heddles(text: Str, shafts: Count) -> Heddles? {
@@ -102,7 +103,12 @@ fn run(options: Options) -> u8 {
   loom = options.loom()
   original = read_draft(options.draft)
   fitting = loom.fit(original)
-  cloth = checked_cloth(original, fitting.draft)
+
+  // If the guild's process dies, the call to it panics.
+  cloth = tasks.isolated(() => checked_cloth(original, fitting.draft)) catch tasks.StopReport(_) {
+    fail Failure.cloth_unchecked
+  }
+
   page = printout.write(original, loom, fitting, cloth)
   io.with_stdout(add => add(page)) catch e { fail Failure.write_failed("{e}") }
 
@@ -131,6 +137,7 @@ fn main() -> u8 {
         exit_no_answer,
         "the guild's code draws a different cloth from the new draft, which is a bug in this program",
       )
+      :cloth_unchecked => report_error(exit_no_answer, "the guild's code couldn't check the cloth")
       :write_failed(message) =>
         report_error(exit_no_answer, "the printout is incomplete: {message}")
     }

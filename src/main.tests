@@ -101,6 +101,13 @@ test "heddles that don't describe the loom are refused" with scenarios {
   })
 }
 
+test "an option that's given twice takes its last value" with scenarios {
+  with_tool(() => {
+    expect run_command("plain --shafts 1 --heddles 9 --shafts 4 --heddles 1")
+      == run_command("plain --shafts 4 --heddles 1")
+  })
+}
+
 test "a wide cloth is drawn in panels" with scenarios {
   with_tool(() => {
     page = run_command("-s 2", input: "threading: 1 2 x31\nliftplan: 1").stdout

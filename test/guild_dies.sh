@@ -10,6 +10,5 @@ for shafts in 4 3; do
   STET_FOREIGN_MB=50 "$PROGRAM" twill --shafts "$shafts" > out 2> err || code=$?
   test "$code" -eq 3 || { echo "expected exit code 3, but got $code: $(cat err)"; exit 1; }
   test ! -s out
-  grep -qF "rethread: the guild's code couldn't check the cloth" err
-  test "$(grep -ci panic err)" -eq 0
+  test "$(tail -n 1 err)" = "rethread: the guild's code couldn't check the cloth"
 done

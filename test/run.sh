@@ -43,3 +43,7 @@ if [ -c /dev/full ]; then
   test "$code" -eq 3
   expect_text err 'the printout is incomplete'
 fi
+
+# Without the guild's module beside it, the program can't start.
+cp "$PROGRAM" alone
+(PROGRAM=./alone; expect_exit 2 "$diamonds" --shafts 8)
