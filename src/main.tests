@@ -1561,3 +1561,64 @@ test "however she numbers her shafts, she gets the same cloth and as few two-foo
     expect not again.contains("Check your draft")
   })
 }
+
+test "a very high shaft number is kept, and the table leaves out the empty shafts below it"
+    with scenarios {
+  input = """
+    threading: 1 5000000000
+    liftplan: 1 5000000000
+    """
+  page = """
+    It fits, on 2 shafts.
+    The original uses 2 shafts, and your loom has 5000000000.
+
+         Shaft  Heddles needed
+             1               1
+    5000000000               1
+
+    Threading, from left to right
+    threading:          1 5000000000  # ends 1 to 2
+
+    Lift plan: the shafts to raise
+    liftplan: 1           # pick 1
+    liftplan: 5000000000  # pick 2
+
+    Cloth, with █ where the warp is on top and · where the weft is
+    1 █·
+    2 ·█
+
+    """
+  with_tool(() => {
+    expect run_command("--shafts 5000000000", input: input) == CommandResult { stdout: page }
+  })
+}
+
+test "the table leaves out a run of 101 empty shafts from shaft 1, and keeps one of 100"
+    with scenarios {
+  empty_rows = List.filled_by(100, at => "  {103 + at}               0").join("\n")
+  page = """
+    It fits, on 2 shafts.
+    The original uses 2 shafts, and your loom has 203.
+
+    Shaft  Heddles needed
+      102               1
+    {empty_rows}
+      203               1
+
+    Threading, from left to right
+    threading: 102 203  # ends 1 to 2
+
+    Lift plan: the shafts to raise
+    liftplan: 102  # pick 1
+    liftplan: 203  # pick 2
+
+    Cloth, with █ where the warp is on top and · where the weft is
+    1 █·
+    2 ·█
+
+    """
+  with_tool(() => {
+    expect run_command("--shafts 203", input: "threading: 102 203\nliftplan: 102 203\n")
+      == CommandResult { stdout: page }
+  })
+}
