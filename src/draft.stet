@@ -66,8 +66,10 @@ pub fn Draft.highest_shaft(self) -> Place {
   @threading.max() else no_shaft
 }
 
-// Returns how many ends are on each shaft, from shaft 1 to the highest.
+// Returns how many ends are on each shaft, from shaft 1 to the highest. It isn't for her own
+// numbers, which can be far larger than the draft.
 pub fn Draft.loads(self) -> List<Size> {
+  proved require @fits_on(@threading.size)
   claim result.size == @highest_shaft()
   claim every index, load in result { load == @ends_on(index + 1) }
 

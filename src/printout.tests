@@ -68,6 +68,28 @@ test "the table counts the ends on each shaft" (sketch: Sketch) {
   )
 }
 
+test "the table leaves out just the runs of more than 100 empty shafts" (seed: u64) {
+  var rng = random.new(seed)
+  gaps: List<Int> = [0, 1, 99, 100, 101, 102, 5_000_000_000, 1 << 60]
+  var places = List<Place>(), expected = List<Text>(), shaft = 0
+  for _ in 0..rng.between(1, 6) {
+    (gap, ends) = (gaps[rng.below(gaps.size)], rng.between(1, 3))
+    if gap <= 100 { expected += List.filled_by(gap, at => "{shaft + at + 1} 0") }
+    shaft += gap + 1
+    expected.push("{shaft} {ends}")
+    places.grow_by(ends, shaft)
+  }
+
+  rng.shuffle(edit places)
+  rows = heddles_needed(draft_of(places, [])).lines()[1..].map(row => row.words().list().join(" "))
+  expect rows == expected
+}
+
+test "the highest shaft that there can be has its row" {
+  expect heddles_needed(draft_of([Int.max_value()], [])).lines()[1..]
+    == ["9223372036854775807               1"]
+}
+
 test "the note about loose ends is only there if an end is loose" {
   place: Place = each(0, 1)
   expect threading(draft_of([1, place], [])).contains("never rises") == (place == 0)
