@@ -7,8 +7,6 @@
 - Should she keep her numbers when spreading takes back every shaft that was saved, as with plain weave
   on `4 3 2 1` and `--heddles 1`? The ticket says that a spread draft's page doesn't change, so it's
   renumbered, though her own threading would have done as well.
-- Should the table of heddles leave out a very long run of empty shafts? The ticket gives it every row and
-  no limit, so a kept shaft numbered in the billions, on a loom said to be that large, runs out of memory.
 
 ## Rules that always hold
 1. Each of my floating selvages is still a floating selvage, at the same end, and no other end becomes
@@ -31,6 +29,7 @@
 11. A draft that fits on just the shafts that it came with is never renumbered for nothing: if no shaft
     can be saved, and my loom can weave it as I threaded it, each end stays where I put it.
 12. Keeping my numbers changes no crossing of my cloth, and no more picks take two feet.
+13. Every shaft that has ends has its row in the table of heddles, with the right count.
 
 ## Other rules
 - An end goes through one heddle at most, and the ends keep their order. Long-eyed heddles and pick-up
@@ -40,9 +39,8 @@
   is one, after the note about `-`, which is only printed if the new threading has a `-`.
 - Heddles stay on the shafts where she says they are.
 - A slow search never gives up, and README.md gives the limit.
-- When her numbers are kept, shafts that she skipped stay empty, and the table of heddles has a 0 for
-  each, up to the highest that has ends. A shaft that rises but has no ends is still warned of, and is
-  left out of the new lift plan or tie-up, for rule 8.
+- When her numbers are kept, shafts that she skipped stay empty. A shaft that rises but has no ends is
+  still warned of, and is left out of the new lift plan or tie-up, for rule 8.
 - Unless her numbers are kept, the reduced shafts are numbered in the order that they first appear in the
   threading.
 - With equal heddles, those numbers stay, and the overflow goes onto the next shafts behind them.

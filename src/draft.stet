@@ -19,6 +19,9 @@ pub data Draft {
   floating: Set<Size>,      // the ends that are floating selvages, which she weaves in by hand
 } where every end in floating { end < threading.size and threading[end] == no_shaft }
 
+// How many ends are on a shaft.
+pub data Tally { shaft: Shaft, ends: Int }
+
 // Says whether the loom lifts the end over the weft in the pick. It never lifts a floating selvage.
 pub fn Draft.is_up(self, end: Size, pick: Size) -> Bool {
   require end < @threading.size, pick < @lifts.size
@@ -81,6 +84,27 @@ pub fn Draft.loads(self) -> List<Size> {
   loads
 }
 
+// Counts the ends on each shaft that has some, from the lowest shaft up.
+pub fn Draft.tallies(self) -> List<Tally> {
+  claim never panics
+  claim @is_tallied_by(result)
+  claim every tally in result { @threading.has(tally.shaft) }
+  claim result.size <= @threading.size
+
+  var counts = Map<Shaft, Int>()
+  for end, place in @threading {
+    invariant counts.size <= end
+    invariant every shaft, count in counts { @threading.has(shaft) and count <= end }
+    invariant every shaft: Shaft {
+      (counts.get(shaft) else 0) == @threading[..end].count(done => done == shaft)
+    }
+
+    if place != no_shaft { counts.increment(place) }
+  }
+
+  counts.keys().sorted().map(shaft => Tally { shaft, ends: counts[shaft] })
+}
+
 // Returns the same draft, but with no pick raising a shaft that has no ends.
 pub fn Draft.without_empty_lifts(self) -> Draft {
   claim same_cloth(self, result) and result.threading == @threading
@@ -97,6 +121,17 @@ pub fn Draft.without_empty_lifts(self) -> Draft {
 }
 
 pub spec fn Draft.ends_on(self, shaft: Int) -> Int { @threading.count(place => place == shaft) }
+
+// Every shaft that has ends is listed, every count is right, and the shafts go from the lowest up.
+pub spec fn Draft.is_tallied_by(self, tallies: [Tally]) -> Bool {
+  (every place in @threading {
+    place == no_shaft or any tally in tallies { tally.shaft == place }
+  })
+    and (every tally in tallies { tally.ends == @ends_on(tally.shaft) })
+    and every b in 0..tallies.size {
+      every a in 0..b { tallies[a].shaft < tallies[b].shaft }
+    }
+}
 
 pub spec fn Draft.raises(self, shaft: Shaft) -> Bool {
   any lift in @lifts { lift.has(shaft) }

@@ -1,12 +1,13 @@
 // The page that the weaver takes to her loom.
 import unicode
-import ./draft { Draft, Shaft }
+import ./draft { Draft, Shaft, Tally }
 import ./guild { Drawdown }
 import ./loom { Fitting, Loom }
 import ./notation
 import ./slips
 
 const ends_per_panel = 60
+const longest_gap_shown = 100
 const warp_on_top = "█"
 const weft_on_top = "·"
 const woven_by_hand = "|"
@@ -56,9 +57,41 @@ fn verdict(original: Draft, loom: Loom, fitting: Fitting) -> Text {
   text
 }
 
+// Lists the shafts that have ends, and the empty ones below each unless there's a long run of them.
+fn table_rows(draft: Draft) -> List<Tally> {
+  claim never panics
+  claim draft.is_tallied_by(result)
+
+  // However high her numbers are, the table only grows with her ends.
+  claim result.size <= 101 * draft.threading.size
+
+  tallies = draft.tallies()
+  var rows = List<Tally>(), below = 0
+  for at, tally in tallies {
+    invariant below == if at == 0 { 0 } else { tallies[at - 1].shaft }
+    invariant rows.size <= 101 * at
+    invariant every row in rows { row.shaft <= below and row.ends == draft.ends_on(row.shaft) }
+    invariant every done in tallies[..at] { rows.has(done) }
+    invariant every b in 0..rows.size {
+      every a in 0..b { rows[a].shaft < rows[b].shaft }
+    }
+
+    gap = tally.shaft - below - 1
+    prove every place in draft.threading { not (below < place < tally.shaft) }
+    if gap <= longest_gap_shown {
+      rows += List.filled_by(gap, step => Tally { shaft: below + 1 + step, ends: 0 })
+    }
+
+    rows.push(tally)
+    below = tally.shaft
+  }
+
+  rows
+}
+
 fn heddles_needed(draft: Draft) -> Text {
   var rows: List<List<Text>> = [["Shaft", "Heddles needed"]]
-  for index, load in draft.loads() { rows.push(["{index + 1}", "{load}"]) }
+  for row in table_rows(draft) { rows.push(["{row.shaft}", "{row.ends}"]) }
   unicode.format_table(rows, [:right, :right])
 }
 
