@@ -1622,3 +1622,84 @@ test "the table leaves out a run of 101 empty shafts from shaft 1, and keeps one
       == CommandResult { stdout: page }
   })
 }
+
+test "her numbers are kept if spreading takes back every shaft that was saved" with scenarios {
+  input = """
+    threading: 4 3 2 1 x5
+    liftplan: 1+3 2+4
+    """
+  page = """
+    It fits, on 4 shafts: 2 for the cloth, and 2 more to have enough heddles.
+    The original uses 4 shafts, and your loom has 4.
+
+    Shaft  Heddles needed
+        1               5
+        2               5
+        3               5
+        4               5
+
+    Threading, from left to right
+    threading: 4 3 2 1 4 3 2 1 4 3 2 1 4 3 2 1 4 3 2 1  # ends 1 to 20
+
+    Lift plan: the shafts to raise
+    liftplan: 1+3  # pick 1
+    liftplan: 2+4  # pick 2
+
+    Cloth, with █ where the warp is on top and · where the weft is
+    1 ·█·█·█·█·█·█·█·█·█·█
+    2 █·█·█·█·█·█·█·█·█·█·
+
+    """
+  with_tool(() => {
+    expect run_command("--shafts 4 --heddles 5", input: input) == CommandResult { stdout: page }
+  })
+}
+
+test "with spare shafts counted, the table and the tie-up still go by her numbers" with scenarios {
+  input = """
+    threading: f 6 5 4 2 6 5 4 2 f
+    liftplan: 2+4+6 4+6 5 2 2+5
+    """
+  page = """
+    It fits, on 4 shafts: 3 for the cloth, and 1 more to have enough heddles.
+    Treadles used: 3 of 3. Picks that take two feet: 2 of 5.
+    The original uses 4 shafts, and your loom has 6.
+
+    Shaft  Heddles needed
+        1               0
+        2               2
+        3               0
+        4               2
+        5               2
+        6               2
+
+    Threading, from left to right
+    threading: f 6 5 4 2 6 5 4 2 f  # ends 1 to 10
+    An end marked f is a floating selvage, shown as | in the cloth.
+    Leave it out of the heddles, and weave it in by hand on every pick.
+
+    Tie-up: the shafts that each treadle raises
+    tieup: 2    # treadle 1
+    tieup: 4+6  # treadle 2
+    tieup: 5    # treadle 3
+
+    Treadling: the treadles to press
+    treadling: 1+2  # pick 1
+    treadling: 2    # pick 2
+    treadling: 3    # pick 3
+    treadling: 1    # pick 4
+    treadling: 1+3  # pick 5
+
+    Cloth, with █ where the warp is on top and · where the weft is
+    1 |█·███·██|
+    2 |█·█·█·█·|
+    3 |·█···█··|
+    4 |···█···█|
+    5 |·█·█·█·█|
+
+    """
+  with_tool(() => {
+    expect run_command("--shafts 6 --heddles 2 --treadles 3", input: input)
+      == CommandResult { stdout: page }
+  })
+}
