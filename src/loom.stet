@@ -122,10 +122,10 @@ pub fn Loom.fit(self, original: Draft) -> Fitting {
     result.draft.threading == original.threading
   }
 
-  // She's only asked to rethread if her loom can't weave hers, or the cloth needs fewer shafts.
+  // She's only asked to rethread if her loom can't weave hers, or that takes fewer shafts.
   claim if result.verdict is :fits and result.draft.threading != original.threading {
     not @can_weave(original)
-      or not needs_more_than(original, shafts_taken(original.threading, @shafts) - 1)
+      or shafts_taken(result.draft.threading, @shafts) < shafts_taken(original.threading, @shafts)
   }
 
   threaded = @thread(original)

@@ -43,12 +43,11 @@ fn fewest_by_trying(cloth: [List<Bool>], heddles: [Int], start: List<Place>) -> 
     .min()
 }
 
-// She keeps her numbers if it fits on as many shafts as she used, none of them spare, and her loom
+// She keeps her numbers if it fits on as many shafts as she used, counting spare ones, and her loom
 // has room for them. Otherwise they make no difference.
 fn expect_numbering(draft: Draft, loom: Loom, fitting: Fitting) {
   used = fitting.draft.shafts_used()
-  if used == fitting.fewest_shafts
-      and used == draft.shafts_used()
+  if used == draft.shafts_used()
       and has_room(heddle_list(loom, draft.threading.size), draft.threading) {
     expect fitting.draft.threading == draft.threading
   } else {
@@ -115,6 +114,18 @@ test "with few shafts to save, it does as well as trying every threading" (seed:
     shafts,
     heddles,
   })
+}
+
+// Her loom has hardly more heddles than her threading takes, so a saved shaft is often taken back.
+test "with few heddles to spare, it does as well as trying every threading" (seed: u64) {
+  var rng = random.new(seed)
+  draft = disguised(rng.next(), ends: 7, picks: 3, shafts: 4, kinds: 2)
+  loads = List.filled_by(4, at => draft.threading.count(place => place == at + 1))
+  heddles: Heddles = each(
+    :on_each_shaft(rng.between(2, 3)),
+    :by_shaft(loads.map(load => HeddleCount(load + Int(rng.chance(0.2))))),
+  )
+  expect_best_fit(draft, Loom { shafts: 4, heddles })
 }
 
 test "a crowded shaft takes turns with a spare one, which rises with it" {
