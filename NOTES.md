@@ -4,9 +4,6 @@
 - What if no shaft can be saved, but her loom can't take her numbers, as with `2 4 6 8` on four shafts,
   or a shaft of hers that has too few heddles? The ticket's wording would keep them, and rule 3 forbids
   it. Rule 3 wins, so the whole draft is renumbered.
-- Should she keep her numbers when spreading takes back every shaft that was saved, as with plain weave
-  on `4 3 2 1` and `--heddles 1`? The ticket says that a spread draft's page doesn't change, so it's
-  renumbered, though her own threading would have done as well.
 
 ## Rules that always hold
 1. Each of my floating selvages is still a floating selvage, at the same end, and no other end becomes
@@ -26,8 +23,8 @@
 9. Pressing the treadles as printed gives every crossing of my original, and never takes a treadle or a
    foot that I don't have.
 10. No threading and tie-up that my loom can weave has fewer picks that take two feet.
-11. A draft that fits on just the shafts that it came with is never renumbered for nothing: if no shaft
-    can be saved, and my loom can weave it as I threaded it, each end stays where I put it.
+11. If my draft fits, I'm only asked to rethread when that takes fewer shafts, counting spare ones, or my
+    loom can't weave my own threading.
 12. Keeping my numbers changes no crossing of my cloth, and no more picks take two feet.
 13. Every shaft that has ends has its row in the table of heddles, with the right count.
 

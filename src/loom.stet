@@ -32,9 +32,9 @@ spec fn Loom.can_weave(self, draft: Draft) -> Bool {
   }
 }
 
-// Her draft uses just the shafts that its cloth needs, and the loom can weave it as it's numbered.
-spec fn Loom.can_keep(self, original: Draft, fewest_shafts: Int) -> Bool {
-  @can_weave(original) and shafts_taken(original.threading, @shafts) == fewest_shafts
+// Her draft uses just this many shafts, and the loom can weave it as it's numbered.
+spec fn Loom.can_keep(self, original: Draft, shafts: Int) -> Bool {
+  @can_weave(original) and shafts_taken(original.threading, @shafts) == shafts
 }
 
 // The treadling takes no treadle and no foot that the loom doesn't have.
@@ -196,6 +196,38 @@ fn Loom.has_room_for(self, draft: Draft) -> Bool {
   }
 }
 
+// Returns her own draft, if the loom can weave it and it takes as few shafts as any threading can.
+fn Loom.as_threaded(self, original: Draft, fewest: Size) -> Draft? {
+  proved require every other: Draft {
+    if same_cloth(original, other) and @can_weave(other) {
+      fewest <= shafts_taken(other.threading, @shafts)
+    }
+  }
+
+  claim never panics
+  claim (result is not none) == @can_keep(original, fewest)
+  claim if result is some(hers) {
+    hers.threading == original.threading
+      and same_cloth(original, hers)
+      and hers.has_no_slips()
+      and hers.lifts_within(@shafts)
+  }
+
+  if fewest != original.shafts_used() or not @has_room_for(original) { return none }
+
+  // A shaft that has ends but never rises could have been saved.
+  prove every shaft: Shaft {
+    if original.threading.has(shaft) { original.raises(shaft) }
+  } by {
+    if not original.raises(shaft) {
+      shortage.idle_shaft_is_saved(original, shaft, @shafts)
+      prove @can_weave(shortage.unthreaded(original, shaft))
+    }
+  }
+
+  original.without_empty_lifts()
+}
+
 // Fits the draft to the loom's shafts and heddles, and leaves its treadles out of it.
 fn Loom.thread(self, original: Draft) -> Fitting {
   claim result.treadling is none and result.verdict is not :too_few_treadles(_)
@@ -245,8 +277,9 @@ fn Loom.thread(self, original: Draft) -> Fitting {
     result.verdict is :fits and result.draft.threading == original.threading
   }
 
-  claim if @can_weave(original) {
-    result.fewest_shafts <= shafts_taken(original.threading, @shafts)
+  claim if result.verdict is :fits and result.draft.threading != original.threading {
+    not @can_weave(original)
+      or shafts_taken(result.draft.threading, @shafts) < shafts_taken(original.threading, @shafts)
   }
 
   reduced = reduction.reduce(original)
@@ -256,16 +289,8 @@ fn Loom.thread(self, original: Draft) -> Fitting {
   }
 
   // If no shaft can be saved, and her own threading will do, she needn't rethread.
-  if fewest_shafts == original.shafts_used() and @has_room_for(original) {
-    prove every shaft: Shaft {
-      if original.threading.has(shaft) { original.raises(shaft) }
-    } by {
-      if not original.raises(shaft) {
-        shortage.idle_shaft_is_saved(original, reduced, shaft, @shafts)
-      }
-    }
-
-    return Fitting { verdict: :fits, draft: original.without_empty_lifts(), fewest_shafts }
+  if @as_threaded(original, fewest_shafts) is some(hers) {
+    return Fitting { verdict: :fits, draft: hers, fewest_shafts }
   }
 
   prove fewest_shafts <= shafts_taken(reduced.threading, @shafts) by {
@@ -309,5 +334,8 @@ fn Loom.thread(self, original: Draft) -> Fitting {
   prove same_cloth(original, spread) and @can_weave(spread)
   prove shafts_on_duty(duties) <= shafts_taken(spread.threading, @shafts)
   prove fewest_shafts <= shafts_taken(spread.threading, @shafts)
-  Fitting { verdict: :fits, draft: spread, fewest_shafts }
+
+  // Nor need she rethread if spreading has taken back every shaft that was saved.
+  draft = @as_threaded(original, spread.shafts_used()) else spread
+  Fitting { verdict: :fits, draft, fewest_shafts }
 }

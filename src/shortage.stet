@@ -184,38 +184,22 @@ pub proof fn threading_is_a_sharing(
   }
 }
 
-// Each reduced shaft has its ends on shafts of the other threading that no other one has. So if
-// `idle` only holds ends that the reduced threading leaves loose, that's one more shaft besides.
-proof fn loose_ends_add_a_shaft(
-  other: [Place],
-  reduced: [Place],
-  count: Int,
-  idle: Shaft,
-  top: Int,
-) {
-  require refines(other, reduced), count >= 0, every place in other { place <= top }
-  require every shaft in 1..=count { is_taken(reduced, shaft) }
-  require is_taken(other, idle), owner_of(other, reduced, idle) == no_shaft
-  claim count < shafts_taken(other, top)
-
-  shafts = range_list(0, count + 1)
-    .map(source => if source == 0 { Int(idle) } else { Int(owner_of(reduced, other, source)) })
-
-  // Each of these shafts has a different owner, so none is listed twice.
-  prove every source, shaft in shafts {
-    1 <= shaft <= top and is_taken(other, shaft) and owner_of(other, reduced, shaft) == source
+// The same draft, with this shaft's ends left out of the heddles.
+pub spec fn unthreaded(draft: Draft, idle: Shaft) -> Draft {
+  Draft {
+    ..draft,
+    threading: draft.threading.map(place => if place == idle { Place(no_shaft) } else { place }),
   }
-
-  distinct_shafts_are_taken(shafts, other, top)
 }
 
-// A shaft that has ends but never rises is always saved.
-pub proof fn idle_shaft_is_saved(original: Draft, reduced: Draft, idle: Shaft, top: Int) {
-  require same_cloth(original, reduced), refines(original.threading, reduced.threading)
-  require reduced.has_no_slips()
-  require every shaft in 1..=reduced.highest_shaft() { reduced.threading.has(shaft) }
-  require original.threading.has(idle), not original.raises(idle), original.fits_on(top)
-  claim reduced.highest_shaft() < shafts_taken(original.threading, top)
+// A shaft that has ends but never rises can always be saved.
+pub proof fn idle_shaft_is_saved(draft: Draft, idle: Shaft, top: Int) {
+  require draft.threading.has(idle), not draft.raises(idle), draft.fits_on(top)
 
-  loose_ends_add_a_shaft(original.threading, reduced.threading, reduced.highest_shaft(), idle, top)
+  spec fewer = unthreaded(draft, idle)
+  claim same_cloth(draft, fewer) and fewer.fits_on(top)
+  claim every shaft: Shaft { fewer.ends_on(shaft) <= draft.ends_on(shaft) }
+  claim shafts_taken(fewer.threading, top) < shafts_taken(draft.threading, top)
+
+  prove range_list(1, top + 1)[idle - 1] == idle
 }
