@@ -256,6 +256,7 @@ test "any end can float, and takes no heddle when the rest are spread" with scen
   page = """
     It fits, on 4 shafts: 2 for the cloth, and 2 more to have enough heddles.
     The original uses 4 shafts, and your loom has 4.
+    Your numbers can't be kept: shaft 2 needs 3 heddles, and has 2.
 
     Shaft  Heddles needed
         1               2
@@ -1701,5 +1702,86 @@ test "with spare shafts counted, the table and the tie-up still go by her number
   with_tool(() => {
     expect run_command("--shafts 6 --heddles 2 --treadles 3", input: input)
       == CommandResult { stdout: page }
+  })
+}
+
+test "she's told which shaft is a heddle short, when that moves every end" with scenarios {
+  input = """
+    threading: 1 2 3 4 x10
+    liftplan: 1+2 2+3 3+4 4+1
+    """
+  page = """
+    It fits, on 4 shafts.
+    The original uses 4 shafts, and your loom has 8.
+    Your numbers can't be kept: shaft 4 needs 10 heddles, and has 9.
+
+    Shaft  Heddles needed
+        1               0
+        2               0
+        3               0
+        4               0
+        5              10
+        6              10
+        7              10
+        8              10
+
+    Threading, from left to right
+    threading: 8 7 6 5 8 7 6 5 8 7 6 5 8 7 6 5 8 7 6 5  # ends 1 to 20
+    threading: 8 7 6 5 8 7 6 5 8 7 6 5 8 7 6 5 8 7 6 5  # ends 21 to 40
+
+    Lift plan: the shafts to raise
+    liftplan: 7+8  # pick 1
+    liftplan: 6+7  # pick 2
+    liftplan: 5+6  # pick 3
+    liftplan: 5+8  # pick 4
+
+    Cloth, with █ where the warp is on top and · where the weft is
+    1 ██··██··██··██··██··██··██··██··██··██··
+    2 ·██··██··██··██··██··██··██··██··██··██·
+    3 ··██··██··██··██··██··██··██··██··██··██
+    4 █··██··██··██··██··██··██··██··██··██··█
+
+    """
+  with_tool(() => {
+    expect run_command("--shafts 8 --heddles 10,10,10,9,20,20,20,20", input: input)
+      == CommandResult { stdout: page }
+  })
+}
+
+test "she's told of her lowest shaft that the loom lacks, after any warnings" with scenarios {
+  input = """
+    threading: 8 6 4 2 x2
+    liftplan: 2+3+4 4+6 6+8 2+8
+    """
+  page = """
+    It fits, on 4 shafts.
+    The original uses 4 shafts, and your loom has 4.
+    Check your draft: shaft 3 rises but has no ends.
+    Your numbers can't be kept: your loom has no shaft 6.
+
+    Shaft  Heddles needed
+        1               2
+        2               2
+        3               2
+        4               2
+
+    Threading, from left to right
+    threading: 1 2 3 4 1 2 3 4  # ends 1 to 8
+
+    Lift plan: the shafts to raise
+    liftplan: 3+4  # pick 1
+    liftplan: 2+3  # pick 2
+    liftplan: 1+2  # pick 3
+    liftplan: 1+4  # pick 4
+
+    Cloth, with █ where the warp is on top and · where the weft is
+    1 ··██··██
+    2 ·██··██·
+    3 ██··██··
+    4 █··██··█
+
+    """
+  with_tool(() => {
+    expect run_command("--shafts 4", input: input) == CommandResult { stdout: page }
   })
 }
