@@ -1785,3 +1785,43 @@ test "she's told of her lowest shaft that the loom lacks, after any warnings" wi
     expect run_command("--shafts 4", input: input) == CommandResult { stdout: page }
   })
 }
+
+// Says what's wrong with her lowest shaft that has ends, and that a loom with these heddles can't
+// take.
+fn Job.obstacle(self, heddles: [Int]) -> Text? {
+  for shaft in 1..=most_shafts {
+    ends = @ends.count(end => end == "{shaft}")
+    if ends == 0 { continue }
+    has = heddles.get(shaft - 1) else return "your loom has no shaft {shaft}"
+    noun = if ends == 1 { "heddle" } else { "heddles" }
+    if ends > has { return "shaft {shaft} needs {ends} {noun}, and has {has}" }
+  }
+
+  none
+}
+
+test "she's told why just if she has to rethread onto as many shafts as she had" (seed: u64)
+    with scenarios {
+  var rng = random.new(seed ^ 1)
+  (shafts, count) = (rng.between(4, 8), rng.between(2, 4))
+  counts = List.filled_by(shafts, _ => rng.between(0, 5))
+  (heddles, option) = each(
+    (List.filled(shafts, Int.max_value()), Text("")),
+    (List.filled(shafts, count), " --heddles {count}"),
+    (counts, " --heddles {counts.map(has => "{has}").join(",")}"),
+  )
+  var numbers = List.filled_by(8, at => Int(at + 1))
+  rng.shuffle(edit numbers)
+  job = Job { ..made_up_floor_job(seed), options: "--shafts {shafts}{option}" }.renumbered(numbers)
+  used = Set.of(job.ends.filter_map(end => end.to_int())).size
+
+  with_tool(() => {
+    page = job.page()
+    is_rethreaded = page.starts_with("It fits, on {used} shaft") and threading_on(page) != job.ends
+    expect page.count("Your numbers") == Int(is_rethreaded)
+    if is_rethreaded {
+      expect job.obstacle(heddles) is some(reason)
+        and page.lines()[2 + job.warnings().size] == "Your numbers can't be kept: {reason}."
+    }
+  })
+}
