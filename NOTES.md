@@ -1,9 +1,7 @@
 # Notes
 
 ## Open questions
-- What if no shaft can be saved, but her loom can't take her numbers, as with `2 4 6 8` on four shafts,
-  or a shaft of hers that has too few heddles? The ticket's wording would keep them, and rule 3 forbids
-  it. Rule 3 wins, so the whole draft is renumbered.
+None.
 
 ## Rules that always hold
 1. Each of my floating selvages is still a floating selvage, at the same end, and no other end becomes

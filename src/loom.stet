@@ -15,6 +15,9 @@ pub data Loom { shafts: Count, heddles: Heddles, treadles: Treadles? = none }
 
 pub type Verdict = fits | too_few_shafts | too_few_heddles | too_few_treadles(sheds: Size)
 
+// Why the loom can't take the ends that a draft has on one of its shafts.
+pub type Obstacle = missing(shaft: Shaft) | crowded(shaft: Shaft, ends: Int, heddles: Int)
+
 // The new draft. If it doesn't fit, it's on the fewest shafts that any loom would need.
 pub data Fitting {
   verdict: Verdict,
@@ -29,6 +32,22 @@ spec fn Loom.can_weave(self, draft: Draft) -> Bool {
     :plenty => true
     :on_each_shaft(count) => every index in 0..@shafts { draft.ends_on(index + 1) <= count }
     :by_shaft(counts) => every index, count in counts { draft.ends_on(index + 1) <= count }
+  }
+}
+
+// The loom has this shaft, with heddles for the draft's ends on it.
+spec fn Loom.can_take(self, draft: Draft, shaft: Int) -> Bool {
+  1 <= shaft <= @shafts and match @heddles {
+    :plenty => true
+    :on_each_shaft(count) => draft.ends_on(shaft) <= count
+    :by_shaft(counts) => draft.ends_on(shaft) <= counts[shaft - 1]
+  }
+}
+
+// This is the draft's lowest shaft that has ends, and that the loom can't take.
+spec fn Loom.is_first_at_fault(self, draft: Draft, shaft: Shaft) -> Bool {
+  draft.threading.has(shaft) and not @can_take(draft, shaft) and every place in draft.threading {
+    if no_shaft < place < shaft { @can_take(draft, place) }
   }
 }
 
@@ -171,29 +190,39 @@ pub fn Loom.fit(self, original: Draft) -> Fitting {
   }
 }
 
-// Says whether the loom has the shafts and the heddles for the draft, just as it's numbered.
-fn Loom.has_room_for(self, draft: Draft) -> Bool {
+// Says why she has to rethread, if that saves her no shaft.
+pub fn Loom.why_renumbered(self, original: Draft, fitting: Fitting) -> Obstacle? {
+  saves_none = fitting.verdict is :fits and fitting.draft.shafts_used() == original.shafts_used()
+  if saves_none { @obstacle_to(original) } else { none }
+}
+
+// Returns none if the loom has the shafts and the heddles for the draft, just as it's numbered.
+fn Loom.obstacle_to(self, draft: Draft) -> Obstacle? {
   claim never panics
-  claim result == @can_weave(draft)
+  claim (result is none) == @can_weave(draft)
+  claim if result is some(:missing(shaft)) { @is_first_at_fault(draft, shaft) and shaft > @shafts }
+  claim if result is some(:crowded(shaft, ends, heddles)) {
+    @is_first_at_fault(draft, shaft)
+      and shaft <= @shafts
+      and ends == draft.ends_on(shaft)
+      and ends > heddles
+  }
 
-  if draft.highest_shaft() > @shafts { return false }
+  tallies = draft.tallies()
+  for at, tally in tallies {
+    invariant every done in tallies[..at] { @can_take(draft, done.shaft) }
 
-  // Her numbers can be far apart, so only the shafts that have ends are counted.
-  var loads = Map<Int, Int>()
-  for end, place in draft.threading {
-    invariant every shaft, load in loads { 1 <= shaft <= @shafts and load <= end }
-    invariant every shaft: Shaft {
-      (loads.get(shaft) else 0) == draft.threading[..end].count(done => done == shaft)
+    if tally.shaft > @shafts { return :missing(tally.shaft) }
+    heddles: Int = match @heddles {
+      :plenty => continue
+      :on_each_shaft(count) => count
+      :by_shaft(counts) => counts[tally.shaft - 1]
     }
 
-    if place != no_shaft { loads.increment(place) }
+    if tally.ends > heddles { return :crowded(tally.shaft, tally.ends, heddles) }
   }
 
-  match @heddles {
-    :plenty => true
-    :on_each_shaft(count) => loads.all((_, load) => load <= count)
-    :by_shaft(counts) => loads.all((shaft, load) => load <= counts[shaft - 1])
-  }
+  none
 }
 
 // Returns her own draft, if the loom can weave it and it takes as few shafts as any threading can.
@@ -213,7 +242,7 @@ fn Loom.as_threaded(self, original: Draft, fewest: Size) -> Draft? {
       and hers.lifts_within(@shafts)
   }
 
-  if fewest != original.shafts_used() or not @has_room_for(original) { return none }
+  if fewest != original.shafts_used() or @obstacle_to(original) is not none { return none }
 
   // A shaft that has ends but never rises could have been saved.
   prove every shaft: Shaft {
@@ -293,7 +322,7 @@ fn Loom.thread(self, original: Draft) -> Fitting {
     return Fitting { verdict: :fits, draft: hers, fewest_shafts }
   }
 
-  prove fewest_shafts <= shafts_taken(reduced.threading, @shafts) by {
+  prove fewest_shafts == shafts_taken(reduced.threading, @shafts) by {
     prove reduced.fits_on(shafts_taken(reduced.threading, @shafts))
   }
 

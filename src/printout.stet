@@ -2,7 +2,7 @@
 import unicode
 import ./draft { Draft, Shaft, Tally }
 import ./guild { Drawdown }
-import ./loom { Fitting, Loom }
+import ./loom { Fitting, Loom, Obstacle }
 import ./notation
 import ./slips
 
@@ -30,6 +30,14 @@ fn warnings(original: Draft) -> Text {
     + warning(found.empty, "rises but has no ends", "rise but have no ends")
 }
 
+fn reason(obstacle: Obstacle) -> Text {
+  match obstacle {
+    :missing(shaft) => "your loom has no shaft {shaft}"
+    :crowded(shaft, ends, heddles) =>
+      "shaft {shaft} needs {ends.with_noun("heddle", "heddles")}, and has {heddles}"
+  }
+}
+
 fn verdict(original: Draft, loom: Loom, fitting: Fitting) -> Text {
   fewest = shafts(fitting.fewest_shafts)
   used = fitting.draft.shafts_used()
@@ -50,6 +58,10 @@ fn verdict(original: Draft, loom: Loom, fitting: Fitting) -> Text {
 
   text += "The original uses {shafts(original.shafts_used())}, and your loom has {loom.shafts}.\n"
   text += warnings(original)
+  if loom.why_renumbered(original, fitting) is some(obstacle) {
+    text += "Your numbers can't be kept: {reason(obstacle)}.\n"
+  }
+
   if fitting.verdict is not :fits {
     text += "Here is the draft for a loom that could weave it.\n"
   }
