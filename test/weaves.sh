@@ -29,3 +29,52 @@ for treadles in 12 13; do
   fit taquete "$treadles"
   grep -qF 'too few treadles for its 24 different sheds' page
 done
+
+# Each argument is a pick, with a 1 for each of the eight shafts that it raises.
+write_draft() {
+  echo 'threading: 1 2 3 4 5 6 7 8'
+  printf '%s\n' "$@" | awk '{
+    lift = ""
+    for (shaft = 1; shaft <= 8; shaft++) if (substr($0, shaft, 1) == 1) lift = lift "+" shaft
+    print "liftplan:", substr(lift, 2)
+  }'
+}
+
+# These take the pattern shafts that each block raises.
+taquete() { for up; do down=$(echo "$up" | tr 01 10); echo "10$up 10$down 01$up 01$down"; done; }
+summer_and_winter() { for up; do echo "11000000 10$up 00111111 01$up"; done; }
+
+# This takes the first pick of each twill.
+twills() { printf '%s\n' "$@" | awk '{ for (at = 9; at > 1; at--) print substr($0 $0, at, 8) }'; }
+
+turned_over() { "$@" | tr 01 10; }
+
+# Makes up $1 picks, each of which presses two of 14 made-up treadles.
+made_up() {
+  awk -v picks="$1" 'function below(n) { seed = seed * 16807 % 2147483647; return seed % n }
+  BEGIN {
+    seed = picks
+    for (at = 0; at < 14 * 8; at++) tied[at] = below(3) == 0
+    while (picks > 0) {
+      one = 8 * below(14); other = 8 * below(14); pick = ""
+      for (at = 0; at < 8; at++) pick = pick (tied[one + at] || tied[other + at])
+      if (pick ~ /1/) { print pick; picks-- }
+    }
+  }'
+}
+
+ones='100000 010000 001000 000100 000010 000001'
+twos='110000 011000 001100 000110 000011 100001'
+for weave in \
+    "taquete $twos" \
+    "taquete $ones $twos" \
+    "summer_and_winter $ones $twos" \
+    "turned_over summer_and_winter $ones $twos" \
+    'twills 10000000 11000000 11100000 11110000 11111000 11111100 11111110' \
+    'twills 11100000 11110000 11111000' \
+    'twills 11010000 11100100 11000000 10101010' \
+    'made_up 30' 'made_up 60' 'made_up 200'; do
+  write_draft $($weave) > draft
+  for treadles in 11 12 13 14; do fit "$weave" "$treadles"; done
+  case "$weave" in made_up*) grep -q '^It fits' page ;; esac
+done
