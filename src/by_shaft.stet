@@ -4,54 +4,58 @@
 // Each shed needs a pair of treadles of its own, which agrees with it on the shafts that are tied
 // so far. So, as in reduction.stet, each shaft splits the sheds into groups, and the pairs with
 // them. It's a dead end if a group has more sheds than pairs.
+import ./bits { Bits, capacity }
 import ./sheds { TieUp, Ties, is_wide }
 import ./tying { Answer, Pair, Task, is_no_worse, swapped }
 
 part by_shaft_proofs
 
-// These make 55 pairs, so there's a bit for each in a u64.
-pub const most_treadles = 10
+// These make 105 pairs, so there's a bit for each in a Bits. Each one more doubles the choices.
+pub const most_treadles = 14
 
-// One way to tie a shaft. It has a bit for each pair that then raises the shaft. The single
-// treadles come first, so its low bits say which treadles the shaft is tied to.
-type Choice = u64
+// One way to tie a shaft. It has a bit for each treadle that it's tied to, and for each pair that
+// then raises it.
+data Choice { treadles: u64, pairs: Bits }
 
 // Has a bit for each of its sheds, and for each pair that could still make them.
-data Group { sheds: u64, pairs: u64 }
+data Group { sheds: Bits, pairs: Bits }
 
 // Returns the part of the group that raises a shaft.
-fn Group.up(self, raising: u64, choice: Choice) -> Group {
-  Group { sheds: @sheds & raising, pairs: @pairs & choice }
+fn Group.up(self, raising: Bits, choice: Choice) -> Group {
+  Group { sheds: @sheds.intersection(raising), pairs: @pairs.intersection(choice.pairs) }
 }
 
-fn Group.down(self, raising: u64, choice: Choice) -> Group { @up(~raising, ~choice) }
+fn Group.down(self, raising: Bits, choice: Choice) -> Group {
+  Group { sheds: @sheds.difference(raising), pairs: @pairs.difference(choice.pairs) }
+}
 
-fn Group.has_room(self) -> Bool { @sheds.count_ones() <= @pairs.count_ones() }
+fn Group.has_room(self) -> Bool { @sheds.size() <= @pairs.size() }
 
 // Counts the sheds that raise a shaft, or those that don't if they're fewer.
-fn Group.smaller_part(self, raising: u64) -> Int {
-  min((@sheds & raising).count_ones(), (@sheds & ~raising).count_ones())
+fn Group.smaller_part(self, raising: Bits) -> Int {
+  min(@sheds.intersection(raising).size(), @sheds.difference(raising).size())
 }
 
 type Search {
   task: Task,
   pairs: List<Pair>,
-  raising: List<u64>,  // for each shaft, a bit for each shed that raises it
+  picks: Int,           // in all the sheds
+  raising: List<Bits>,  // for each shaft, a bit for each shed that raises it
 }
-  claim @task.treadles <= most_treadles and @task.sheds.size <= 64
+  claim @task.treadles <= most_treadles and @task.sheds.size <= capacity
   claim are_pairs(@pairs, @task.treadles) and are_columns(@raising, @task)
+  claim @picks == @task.sheds.sum(shed => shed.picks)
 
 pub fn search(task: Task) -> Answer? {
-  require task.treadles <= most_treadles, task.sheds.size <= 64
+  require task.treadles <= most_treadles, task.sheds.size <= capacity
   claim terminates
   claim never panics except ["deep recursion", prelude.Slice.sum]
   claim task.is_settled_by(result)
 
   pairs = pairs_of(task.treadles)
-  raising =
-    List.filled_by(task.shafts, shaft => bits_where(task.sheds.map(shed => shed.row[shaft])))
-  state = Search { task, pairs, raising }
-  everything = Group { sheds: low_bits(task.sheds.size), pairs: low_bits(pairs.size) }
+  raising = List.filled_by(task.shafts, shaft => Bits.of(task.sheds.map(shed => shed.row[shaft])))
+  state = Search { task, pairs, picks: task.sheds.sum(shed => shed.picks), raising }
+  everything = Group { sheds: Bits.below(task.sheds.size), pairs: Bits.below(pairs.size) }
   prove every ties: Ties { state.are_groups([everything], ties) } by {
     one_group_holds_all(state, everything, ties)
   }
@@ -86,19 +90,6 @@ fn pairs_of(treadles: Size) -> List<Pair> {
   pairs
 }
 
-fn bits_where(flags: [Bool]) -> u64 {
-  proved require flags.size <= 64
-  claim never panics
-  claim every at in 0..64 { has_bit(result, at) == (at < flags.size and flags[at]) }
-
-  var bits: u64 = 0
-  for at, flag in flags {
-    bits |= if flag { u64(1) <<% at } else { 0 }
-  }
-
-  bits
-}
-
 fn low_bits(count: Size) -> u64 {
   require count <= 64
   claim every at in 0..64 { has_bit(result, at) == (at < count) }
@@ -114,7 +105,7 @@ fn Search.all_choices(self) -> List<Choice> {
     }
   }
 
-  var choices: List<Choice> = [0]
+  var choices: List<Choice> = [Choice { treadles: 0, pairs: Bits.below(0) }]
   for treadle in 0..@task.treadles {
     invariant every ties: Ties {
       every shaft in 0..@task.shafts {
@@ -122,8 +113,12 @@ fn Search.all_choices(self) -> List<Choice> {
       }
     }
 
-    pressing = bits_where(@pairs.map(pair => pair.first == treadle or pair.second == treadle))
-    more = choices.map(choice => choice | pressing)
+    pressing = Bits.of(@pairs.map(pair => pair.first == treadle or pair.second == treadle))
+    more = choices.map(choice => Choice {
+      treadles: choice.treadles | (u64(1) << treadle),
+      pairs: choice.pairs.union(pressing),
+    })
+
     prove every ties: Ties {
       every shaft in 0..@task.shafts {
         every at, choice in choices {
@@ -294,7 +289,9 @@ fn Search.choices_to_try(
   }
 
   tidy = choices.filter(choice => is_tidy(choice, twins))
-  ranked = tidy.map(choice => (@fewest_two_footed(groups, shaft, choice), choice)).sorted()
+  ranked = tidy
+    .map(choice => (@fewest_two_footed(groups, shaft, choice), choice))
+    .sorted_by(each => (each.0, each.1.pairs))
   ranked.map(each => each.1)
 }
 
@@ -313,7 +310,7 @@ fn Search.split(self, groups: [Group], shaft: Size, choice: Choice) -> List<Grou
     invariant every ties: Ties {
       if @are_groups(groups, ties) and @is_choice(choice, ties, shaft) {
         (every each in parts { @holds(each, ties) })
-          and @cost_of(parts, ties) <= @cost_of(groups[..at], ties)
+          and @alone_in_all(groups[..at], ties) <= @alone_in_all(parts, ties)
       }
     }
 
@@ -326,8 +323,8 @@ fn Search.split(self, groups: [Group], shaft: Size, choice: Choice) -> List<Grou
       parts_hold(self, group, shaft, choice, ties)
     }
 
-    if up.sheds != 0 { parts.push(up) }
-    if down.sheds != 0 { parts.push(down) }
+    if not up.sheds.is_empty() { parts.push(up) }
+    if not down.sheds.is_empty() { parts.push(down) }
   }
 
   parts
@@ -375,11 +372,11 @@ fn Search.fewest_two_footed(self, groups: [Group], shaft: Size, choice: Choice) 
   }
 
   raising = @raising[shaft]
-  var fewest: i128 = 0
+  var alone: i128 = 0
   for at, group in groups {
     invariant every ties: Ties {
       if @task.is_met_by(ties) and @are_groups(groups, ties) and @is_choice(choice, ties, shaft) {
-        fewest <= @cost_of(groups[..at], ties)
+        @alone_in_all(groups[..at], ties) <= alone
       }
     }
 
@@ -392,51 +389,42 @@ fn Search.fewest_two_footed(self, groups: [Group], shaft: Size, choice: Choice) 
       parts_hold(self, group, shaft, choice, ties)
     }
 
-    fewest += @fewest_in(up)
-    fewest += @fewest_in(down)
+    alone += @most_alone(up)
+    alone += @most_alone(down)
   }
 
-  fewest
+  @picks - alone
 }
 
-// At best, the group's single treadles go to the sheds that have the most picks.
-fn Search.fewest_in(self, group: Group) -> Int {
+// Counts the group's picks that could take one foot. At best, its single treadles go to the sheds
+// that have the most.
+inline fn Search.most_alone(self, group: Group) -> Int {
   proved require is_below(group.sheds, @task.sheds.size)
-  claim terminates
   claim never panics
-  claim 0 <= result <= 1 << 62
+  claim 0 <= result <= most_treadles << 56
   claim every ties: Ties {
-    if @task.is_met_by(ties) and @holds(group, ties) { result <= @cost_in(group.sheds, ties) }
+    if @task.is_met_by(ties) and @holds(group, ties) { @alone_in(group.sheds, ties) <= result }
   }
 
-  room = (group.pairs & low_bits(@task.treadles)).count_ones()
-  spec sheds = members(group.sheds)
+  room = (group.pairs.first_word() & low_bits(@task.treadles)).count_ones()
+  spec sheds = group.sheds.members()
+  prove every ties: Ties {
+    if @task.is_met_by(ties) and @holds(group, ties) {
+      @alone_in(group.sheds, ties)
+        <= sheds[..min(room, sheds.size)].sum(shed => @task.picks_of(shed))
+    }
+  } by {
+    singles_run_out(self, group, group.pairs.first_word() & low_bits(@task.treadles), ties)
+    tying.heaviest_go_alone(@task, ties, sheds, room)
+  }
+
   var left = group.sheds, picks = 0
   for done in 0..room {
-    invariant members(left) == sheds[min(done, sheds.size)..]
+    invariant done <= sheds.size and left.members() == sheds[done..]
+    invariant 0 <= picks <= done << 56 and picks == sheds[..done].sum(shed => @task.picks_of(shed))
 
-    proof lowest_is_first(left)
-    left &= left -% 1
-  }
-
-  spec crowded_out = members(left)
-  while left != 0 {
-    invariant every shed in members(left) { shed < @task.sheds.size }
-    invariant 0 <= picks <= (64 - members(left).size) << 56
-    invariant picks + members(left).sum(shed => @task.picks_of(shed))
-      == crowded_out.sum(shed => @task.picks_of(shed))
-    decreases members(left).size
-
-    proof lowest_is_first(left)
-    picks += @task.sheds[left.trailing_zeros()].picks
-    left &= left -% 1
-  }
-
-  prove every ties: Ties {
-    if @task.is_met_by(ties) and @holds(group, ties) { picks <= @cost_in(group.sheds, ties) }
-  } by {
-    singles_run_out(self, group, group.pairs & low_bits(@task.treadles), ties)
-    tying.heaviest_go_alone(@task, ties, sheds, room)
+    heaviest = left.pop_lowest() else break
+    picks += @task.sheds[heaviest].picks
   }
 
   picks
@@ -449,22 +437,24 @@ fn Search.twins(self, chosen: [Choice?]) -> u64 {
 
   var twins = low_bits(@task.treadles) >> 1
   for each in chosen {
-    if each is some(choice) { twins = still_twins(twins, choice) }
+    if each is some(choice) { twins = still_twins(twins, choice.treadles) }
   }
 
   twins
 }
 
-fn still_twins(twins: u64, choice: Choice) -> u64 {
+fn still_twins(twins: u64, tied: u64) -> u64 {
   claim every at in 0..64 {
-    has_bit(result, at) == (has_bit(twins, at) and has_bit(choice, at) == has_bit(choice, at + 1))
+    has_bit(result, at) == (has_bit(twins, at) and has_bit(tied, at) == has_bit(tied, at + 1))
   }
 
-  twins & ~(choice ^ (choice >> 1))
+  twins & ~(tied ^ (tied >> 1))
 }
 
 // Twins could trade places, so if a shaft is tied to just one of them, it may as well be the first.
-fn is_tidy(choice: Choice, twins: u64) -> Bool { twins & ~choice & (choice >> 1) == 0 }
+fn is_tidy(choice: Choice, twins: u64) -> Bool {
+  twins & ~choice.treadles & (choice.treadles >> 1) == 0
+}
 
 // A shaft finds a dead end soonest if it has few choices, and splits many sheds off from their
 // groups. One that's tied already has no choices.
@@ -500,6 +490,6 @@ fn Search.tie_up(self, chosen: [Choice?]) -> TieUp {
 
   List.filled_by(
     @task.treadles,
-    treadle => chosen.map(each => each is some(choice) and (choice >> treadle) & 1 == 1),
+    treadle => chosen.map(each => each is some(choice) and (choice.treadles >> treadle) & 1 == 1),
   )
 }

@@ -35,9 +35,10 @@ test "the two searches do equally well" (seed: u64, shafts: Width, treadles: Few
     == by_shed.search(task).map(answer => two_footed(task, answer.tie_up))
 }
 
-test "ten treadles can make 55 sheds" {
-  pairs = pairs_of(most_treadles)
-  rows = pairs.map(pair => List.filled_by(10, at => at == pair.first or at == pair.second))
-  task = Task.new(different_sheds(rows), 10, 10)
-  expect search(task).map(answer => two_footed(task, answer.tie_up)) == 45
+test "ten treadles can make 55 sheds, and fourteen can make 105" {
+  (treadles, pairs) = each((10, 45), (14, 91))
+  rows = pairs_of(treadles)
+    .map(pair => List.filled_by(treadles, at => at == pair.first or at == pair.second))
+  task = Task.new(different_sheds(rows), treadles, treadles)
+  expect search(task).map(answer => two_footed(task, answer.tie_up)) == pairs
 }

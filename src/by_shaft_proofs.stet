@@ -2,38 +2,15 @@
 // here runs.
 part of by_shaft
 
-// Lists the bits that are set, from the lowest up.
-spec fn members(bits: u64) -> [Int] {
-  claim result.size == bits.count_ones() and (bits == 0) == (result.size == 0)
-  claim every at in result { has_bit(bits, at) }
-  claim every at in 0..64 {
-    if has_bit(bits, at) { result.has(at) }
-  }
-
-  claim every b in 0..result.size {
-    every a in 0..b { result[a] < result[b] }
-  }
-
-  decreases bits
-
-  if bits == 0 { return [] }
-  [bits.trailing_zeros()] + members(bits & (bits - 1))
-}
-
-proof fn lowest_is_first(bits: u64) {
-  claim members(bits & (bits -% 1)) == members(bits)[min(1, members(bits).size)..]
-  claim if bits != 0 { members(bits)[0] == bits.trailing_zeros() }
-}
-
-spec fn is_below(bits: u64, count: Int) -> Bool {
-  every at in 0..64 {
-    if has_bit(bits, at) { at < count }
+spec fn is_below(set: Bits, count: Int) -> Bool {
+  every at in 0..capacity {
+    if set.holds(at) { at < count }
   }
 }
 
 // The list has every pair, and begins with the single treadles.
 spec fn are_pairs(pairs: [Pair], treadles: Size) -> Bool {
-  treadles <= pairs.size <= 64
+  treadles <= pairs.size <= capacity
     and (every pair in pairs { pair.first < treadles and pair.second < treadles })
     and (every at in 0..treadles { pairs[at].first == at and pairs[at].second == at })
     and every second in 0..treadles {
@@ -43,28 +20,32 @@ spec fn are_pairs(pairs: [Pair], treadles: Size) -> Bool {
     }
 }
 
-spec fn are_columns(raising: [u64], task: Task) -> Bool {
-  raising.size == task.shafts and every shaft, bits in raising {
+spec fn are_columns(raising: [Bits], task: Task) -> Bool {
+  raising.size == task.shafts and every shaft, column in raising {
     every at, shed in task.sheds {
-      shaft < shed.row.size and has_bit(bits, at) == shed.row[shaft]
+      shaft < shed.row.size and column.holds(at) == shed.row[shaft]
     }
   }
 }
 
 // The choice is how the tie-up ties the shaft, but only to the treadles below `top`.
 spec fn is_begun(choice: Choice, pairs: [Pair], ties: Ties, shaft: Int, top: Int) -> Bool {
-  every at, pair in pairs {
-    has_bit(choice, at)
-      == ((pair.first < top and ties.has(pair.first, shaft))
-        or (pair.second < top and ties.has(pair.second, shaft)))
-  }
+  (every at in 0..64 {
+    has_bit(choice.treadles, at) == (at < top and ties.has(at, shaft))
+  })
+    and every at, pair in pairs {
+      choice.pairs.holds(at)
+        == ((pair.first < top and ties.has(pair.first, shaft))
+          or (pair.second < top and ties.has(pair.second, shaft)))
+    }
 }
 
 // The choice is how the tie-up ties the shaft.
 spec fn Search.is_choice(self, choice: Choice, ties: Ties, shaft: Int) -> Bool {
-  every at, pair in @pairs {
-    has_bit(choice, at) == (ties.has(pair.first, shaft) or ties.has(pair.second, shaft))
-  }
+  (every at in 0..@task.treadles { has_bit(choice.treadles, at) == ties.has(at, shaft) })
+    and every at, pair in @pairs {
+      choice.pairs.holds(at) == (ties.has(pair.first, shaft) or ties.has(pair.second, shaft))
+    }
 }
 
 spec fn Search.agrees(self, ties: Ties, chosen: [Choice?]) -> Bool {
@@ -84,27 +65,28 @@ spec fn Search.has_choices(self, ties: Ties, choices: [List<Choice>], chosen: [C
 spec fn Search.holds(self, group: Group, ties: Ties) -> Bool {
   every shed, each in @task.sheds {
     every at, pair in @pairs {
-      if has_bit(group.sheds, shed) and ties.make(pair.first, pair.second, each.row) {
-        has_bit(group.pairs, at)
+      if group.sheds.holds(shed) and ties.make(pair.first, pair.second, each.row) {
+        group.pairs.holds(at)
       }
     }
   }
 }
 
-spec fn Search.cost_in(self, sheds: u64, ties: Ties) -> Int {
+// Counts the picks of these sheds that take one foot.
+spec fn Search.alone_in(self, sheds: Bits, ties: Ties) -> Int {
   claim result >= 0
 
-  members(sheds).sum(shed => @task.cost_of(ties, shed))
+  sheds.members().sum(shed => @task.picks_of(shed) - @task.cost_of(ties, shed))
 }
 
-spec fn Search.cost_of(self, groups: [Group], ties: Ties) -> Int {
-  groups.sum(group => @cost_in(group.sheds, ties))
+spec fn Search.alone_in_all(self, groups: [Group], ties: Ties) -> Int {
+  groups.sum(group => @alone_in(group.sheds, ties))
 }
 
-// Each group holds, and they count no shed twice.
+// Each group holds, and they leave out no pick that takes one foot.
 spec fn Search.are_groups(self, groups: [Group], ties: Ties) -> Bool {
   (every group in groups { @holds(group, ties) })
-    and @cost_of(groups, ties) <= ties.cost(@task.sheds)
+    and @picks - ties.cost(@task.sheds) <= @alone_in_all(groups, ties)
 }
 
 spec fn Search.has_only_sheds(self, groups: [Group]) -> Bool {
@@ -130,47 +112,34 @@ spec fn Search.is_up_to_date(
 }
 
 proof fn one_group_holds_all(state: Search, group: Group, ties: Ties) {
-  require every at in 0..64 { has_bit(group.sheds, at) == (at < state.task.sheds.size) }
-  require every at in 0..64 { has_bit(group.pairs, at) == (at < state.pairs.size) }
+  require every at in 0..capacity { group.sheds.holds(at) == (at < state.task.sheds.size) }
+  require every at in 0..capacity { group.pairs.holds(at) == (at < state.pairs.size) }
   claim state.are_groups([group], ties)
 
-  cost_by_bits(state, group.sheds, ties)
-  prove range_list(0, 64)
-    == range_list(0, state.task.sheds.size) + range_list(state.task.sheds.size, 64)
+  alone_by_bits(state, group.sheds, ties)
+  prove range_list(0, capacity)
+    == range_list(0, state.task.sheds.size) + range_list(state.task.sheds.size, capacity)
+  sheds = range_list(0, state.task.sheds.size)
+  tying.cost_adds_up(state.task, ties)
+  prove state.picks == sheds.sum(at => state.task.picks_of(at))
+  prove state.alone_in(group.sheds, ties)
+    == sheds.sum(at => state.task.picks_of(at) - state.task.cost_of(ties, at))
 }
 
-proof fn cost_by_bits(state: Search, sheds: u64, ties: Ties) {
-  claim state.cost_in(sheds, ties) == range_list(0, 64)
-    .sum(at => if has_bit(sheds, at) { state.task.cost_of(ties, at) } else { 0 })
-  decreases sheds
+proof fn alone_by_bits(state: Search, sheds: Bits, ties: Ties) {
+  claim state.alone_in(sheds, ties) == range_list(0, capacity).sum(at => if sheds.holds(at) {
+    state.task.picks_of(at) - state.task.cost_of(ties, at)
+  } else {
+    0
+  })
 
-  if sheds != 0 {
-    rest = sheds & (sheds - 1)
-    cost_by_bits(state, rest, ties)
-    prove every at in 0..64 {
-      has_bit(rest, at) == (has_bit(sheds, at) and at != sheds.trailing_zeros())
-    }
-
-    sum_differs_at(
-      range_list(0, 64),
-      sheds.trailing_zeros(),
-      at => if has_bit(sheds, at) { state.task.cost_of(ties, at) } else { 0 },
-      at => if has_bit(rest, at) { state.task.cost_of(ties, at) } else { 0 },
-    )
-  }
+  bits.members_are_in_range(sheds)
 }
 
 spec fn Search.is_split(self, group: Group, up: Group, down: Group, ties: Ties) -> Bool {
   @holds(up, ties)
     and @holds(down, ties)
-    and @cost_in(up.sheds, ties) + @cost_in(down.sheds, ties) == @cost_in(group.sheds, ties)
-}
-
-proof fn and_keeps_shared_bits(a: u64, b: u64) {
-  claim every at in 0..64 { has_bit(a & b, at) == (has_bit(a, at) and has_bit(b, at)) }
-  claim every at in 0..64 {
-    has_bit(a & ~b, at) == (has_bit(a, at) and not has_bit(b, at))
-  }
+    and @alone_in(up.sheds, ties) + @alone_in(down.sheds, ties) == @alone_in(group.sheds, ties)
 }
 
 proof fn parts_hold(state: Search, group: Group, shaft: Size, choice: Choice, ties: Ties) {
@@ -180,12 +149,10 @@ proof fn parts_hold(state: Search, group: Group, shaft: Size, choice: Choice, ti
   spec down = group.down(state.raising[shaft], choice)
   claim state.is_split(group, up, down, ties)
 
-  and_keeps_shared_bits(group.sheds, state.raising[shaft])
-  and_keeps_shared_bits(group.pairs, choice)
   prove state.holds(up, ties) and state.holds(down, ties)
-  cost_by_bits(state, group.sheds, ties)
-  cost_by_bits(state, up.sheds, ties)
-  cost_by_bits(state, down.sheds, ties)
+  alone_by_bits(state, group.sheds, ties)
+  alone_by_bits(state, up.sheds, ties)
+  alone_by_bits(state, down.sheds, ties)
 }
 
 spec fn index_of(pairs: [Pair], first: Int, second: Int) -> Int {
@@ -218,7 +185,7 @@ proof fn sheds_take_a_pair_each(state: Search, group: Group, ties: Ties) {
     prove any pair in state.pairs { pair.first == first and pair.second == second }
   }
 
-  pigeonhole(members(group.sheds), shed => state.place_of(shed, ties), members(group.pairs))
+  pigeonhole(group.sheds.members(), shed => state.place_of(shed, ties), group.pairs.members())
 }
 
 proof fn singles_run_out(state: Search, group: Group, singles: u64, ties: Ties) {
@@ -226,18 +193,18 @@ proof fn singles_run_out(state: Search, group: Group, singles: u64, ties: Ties) 
     state.holds(group, ties),
     is_below(group.sheds, state.task.sheds.size)
   require every at in 0..state.task.treadles {
-    if has_bit(group.pairs, at) { has_bit(singles, at) }
+    if group.pairs.holds(at) { has_bit(singles, at) }
   }
 
-  claim members(group.sheds).count(shed => state.task.is_alone(ties, shed)) <= singles.count_ones()
+  claim group.sheds.members().count(shed => state.task.is_alone(ties, shed)) <= singles.count_ones()
 
-  prove every shed in members(group.sheds) {
+  prove every shed in group.sheds.members() {
     if state.task.is_alone(ties, shed) { has_bit(singles, state.task.pair_of(ties, shed).0) }
   } by {
     prove state.pairs[state.task.pair_of(ties, shed).0].first == state.task.pair_of(ties, shed).0
   }
 
-  tying.treadles_run_out(state.task, ties, members(group.sheds), members(singles))
+  tying.treadles_run_out(state.task, ties, group.sheds.members(), bits.ones_of(singles))
 }
 
 proof fn same_ties_are_as_good(task: Task, other: Ties, ties: Ties) {
@@ -261,7 +228,9 @@ spec fn are_twins(twins: u64, chosen: [Choice?], treadles: Int) -> Bool {
   every at in 0..64 {
     if has_bit(twins, at) {
       at + 1 < treadles and every each in chosen {
-        if each is some(choice) { has_bit(choice, at) == has_bit(choice, at + 1) }
+        if each is some(choice) {
+          has_bit(choice.treadles, at) == has_bit(choice.treadles, at + 1)
+        }
       }
     }
   }

@@ -14,6 +14,9 @@ part pressing
 // goes shed by shed was the quicker on the hardest drafts.
 const few_extra_sheds = 6
 
+// With more sheds than that, and up to this many treadles, the one that goes shaft by shaft was.
+const few_treadles = 10
+
 // How many treadles she can press at once.
 pub type Feet = Int where 1 <= it <= 2, "has to be 1 or 2"
 
@@ -116,7 +119,7 @@ fn Treadles.best_tie_up(self, sheds: [Shed], shafts: Size) -> TieUp? {
   }
 
   is_crowded = sheds.size - @count > few_extra_sheds
-  best = if is_crowded and @count <= by_shaft.most_treadles {
+  best = if is_crowded and @count <= few_treadles {
     by_shaft.search(task)
   } else {
     by_shed.search(task)
