@@ -55,6 +55,13 @@ pub fn Bits.below(count: Size) -> Bits {
   Bits.of(List.filled(count, true))
 }
 
+pub fn Bits.has(self, at: Size) -> Bool {
+  require at < capacity
+  claim result == @holds(at)
+
+  (if at < 64 { @low >> at } else { @high >> (at - 64) }) & 1 == 1
+}
+
 pub fn Bits.size(self) -> Size {
   claim result == @members().size and result <= capacity
 

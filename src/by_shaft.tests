@@ -1,5 +1,6 @@
 import random
 import ./by_shed
+import ./by_treadle
 import ./sheds { Row, different_sheds, press_for }
 
 // Makes up a task that's near the edge of what fits. Most of its sheds come from a hidden tie-up.
@@ -33,6 +34,15 @@ test "the two searches do equally well" (seed: u64, shafts: Width, treadles: Few
   task = made_up_task(seed, shafts, treadles)
   expect search(task).map(answer => two_footed(task, answer.tie_up))
     == by_shed.search(task).map(answer => two_footed(task, answer.tie_up))
+}
+
+type Narrow = Int where 1 <= it <= by_treadle.most_shafts
+type Several = Int where 1 <= it <= 9
+
+test "the search by treadle does as well" (seed: u64, shafts: Narrow, treadles: Several) {
+  task = made_up_task(seed, shafts, treadles)
+  expect by_treadle.search(task).map(answer => two_footed(task, answer.tie_up))
+    == search(task).map(answer => two_footed(task, answer.tie_up))
 }
 
 test "ten treadles can make 55 sheds, and fourteen can make 105" {
