@@ -5,6 +5,7 @@
 // so far. So, as in reduction.stet, each shaft splits the sheds into groups, and the pairs with
 // them. It's a dead end if a group has more sheds than pairs.
 import ./bits { Bits, capacity }
+import ./effort { Effort }
 import ./sheds { TieUp, Ties, is_wide }
 import ./tying { Answer, Pair, Task, is_no_worse, swapped }
 
@@ -46,11 +47,14 @@ type Search {
   claim are_pairs(@pairs, @task.treadles) and are_columns(@raising, @task)
   claim @picks == @task.sheds.sum(shed => shed.picks)
 
-pub fn search(task: Task) -> Answer? {
+// Improves on the best answer until there's no better one, or the effort is spent.
+pub fn search(task: Task, edit effort: Effort, edit best: Answer?) {
+  proved require task.bears_out(best)
   require task.treadles <= most_treadles, task.sheds.size <= capacity
   claim terminates
   claim never panics except ["deep recursion", prelude.Slice.sum]
-  claim task.is_settled_by(result)
+  claim task.bears_out(best) and (effort.left is none) == (old effort.left is none)
+  claim effort.is_spent() or task.is_settled_by(best)
 
   pairs = pairs_of(task.treadles)
   raising = List.filled_by(task.shafts, shaft => Bits.of(task.sheds.map(shed => shed.row[shaft])))
@@ -60,14 +64,13 @@ pub fn search(task: Task) -> Answer? {
     one_group_holds_all(state, everything, ties)
   }
 
-  var chosen: List<Choice?> = List.filled(task.shafts, none), best: Answer? = none
+  var chosen: List<Choice?> = List.filled(task.shafts, none)
   choices = List.filled(task.shafts, state.all_choices())
   prove every ties: Ties {
     state.agrees(ties, chosen) and state.has_choices(ties, choices, chosen)
   }
 
-  state.explore([everything], choices, edit chosen, edit best)
-  best
+  state.explore([everything], choices, edit chosen, edit effort, edit best)
 }
 
 fn pairs_of(treadles: Size) -> List<Pair> {
@@ -148,18 +151,21 @@ fn Search.explore(
   groups: [Group],
   choices: [List<Choice>],
   edit chosen: List<Choice?>,
+  edit effort: Effort,
   edit best: Answer?,
 ) {
   proved require @task.bears_out(best), @is_up_to_date(groups, choices, chosen, best)
   claim terminates
   claim never panics except ["deep recursion", prelude.Slice.sum]
   claim chosen == old chosen and @task.bears_out(best) and is_no_worse(best, old best)
-  claim every ties: Ties {
+  claim (effort.left is none) == (old effort.left is none)
+  claim effort.is_spent() or every ties: Ties {
     if @agrees(ties, chosen) { @task.rules_out(best, ties) }
   }
 
   decreases chosen.count(each => each is none)
 
+  effort.spend(choices.sum(each => each.size))
   narrowed = @narrow(groups, choices, chosen, best) else return
   twins = @twins(chosen)
   shaft = @hardest_shaft(groups, narrowed, twins) else {
@@ -185,8 +191,9 @@ fn Search.explore(
 
     parts = @split(groups, shaft, choice)
     chosen[shaft] = choice
-    @explore(parts, narrowed, edit chosen, edit best)
+    @explore(parts, narrowed, edit chosen, edit effort, edit best)
     chosen[shaft] = none
+    if effort.is_spent() { return }
   }
 
   // That rules out every tie-up that's tidy at this shaft, and any other is as good as a tidy one.

@@ -1,5 +1,6 @@
 // Searches for the best tie-up by giving one shed at a time its treadles. It doesn't choose their
 // ties, but only keeps track of what the sheds so far demand and forbid.
+import ./effort { Effort }
 import ./sheds { Row, Ties, is_wide }
 import ./tying { Answer, Pair, Task, is_no_worse, pair_for, swapped }
 
@@ -14,28 +15,32 @@ data Bounds { needed: Row, allowed: Row }
 // A shaft that a shed can only get from a treadle that isn't used yet.
 data Need { shed: Size, shaft: Size }
 
-pub fn search(task: Task) -> Answer? {
+// Improves on the best answer until there's no better one, or the effort is spent.
+pub fn search(task: Task, edit effort: Effort, edit best: Answer?) {
+  proved require task.bears_out(best)
   claim terminates
   claim never panics except ["deep recursion", prelude.Slice.sum]
-  claim task.is_settled_by(result)
+  claim task.bears_out(best) and (effort.left is none) == (old effort.left is none)
+  claim effort.is_spent() or task.is_settled_by(best)
 
-  var plan: Plan = List.filled(task.sheds.size, none), best: Answer? = none
-  explore(task, edit plan, 0, edit best)
-  best
+  var plan: Plan = List.filled(task.sheds.size, none)
+  explore(task, edit plan, 0, edit effort, edit best)
 }
 
 // Tries every way to finish the plan, which has used the first `used` treadles so far.
-fn explore(task: Task, edit plan: Plan, used: Size, edit best: Answer?) {
+fn explore(task: Task, edit plan: Plan, used: Size, edit effort: Effort, edit best: Answer?) {
   proved require is_plan(task, plan, used), task.bears_out(best)
   claim terminates
   claim never panics except ["deep recursion", prelude.Slice.sum]
   claim plan == old plan and task.bears_out(best) and is_no_worse(best, old best)
-  claim every ties: Ties {
+  claim (effort.left is none) == (old effort.left is none)
+  claim effort.is_spent() or every ties: Ties {
     if follows(ties, task, plan) { task.rules_out(best, ties) }
   }
 
   decreases plan.count(chosen => chosen is none)
 
+  effort.spend(30 * task.sheds.size)
   bounds = bounds_of(task, plan)
   if best is some(known) and fewest_two_footed(task, plan, bounds) >= known.two_footed { return }
   if separate_needs(task, plan, bounds, used).size > task.treadles - used { return }
@@ -64,8 +69,9 @@ fn explore(task: Task, edit plan: Plan, used: Size, edit best: Answer?) {
     }
 
     plan[shed] = pair
-    explore(task, edit plan, max(used, pair.second + 1), edit best)
+    explore(task, edit plan, max(used, pair.second + 1), edit effort, edit best)
     plan[shed] = none
+    if effort.is_spent() { return }
   }
 
   prove every ties: Ties {

@@ -4,6 +4,7 @@
 //
 // It's a dead end if the treadles that are left can't make enough of the sheds that are left.
 import ./bits { Bits, capacity }
+import ./effort { Effort }
 import ./sheds { Row, Ties, is_wide }
 import ./totals { Totals }
 import ./tying { Answer, Task, is_no_worse }
@@ -53,18 +54,22 @@ type Search {
   claim @task.shafts <= most_shafts and @task.treadles < capacity and @lifts.size <= capacity
   claim are_lifts(@lifts, @task) and are_tables(@exactly, @around, @lifts)
 
-pub fn search(task: Task) -> Answer? {
+// Improves on the best answer until there's no better one, or the effort is spent.
+pub fn search(task: Task, edit effort: Effort, edit best: Answer?) {
+  proved require task.bears_out(best)
   require task.shafts <= most_shafts, task.treadles < capacity, task.sheds.size <= capacity
   claim terminates
   claim never panics except ["deep recursion", prelude.Slice.sum]
-  claim task.is_settled_by(result)
+  claim task.bears_out(best) and (effort.left is none) == (old effort.left is none)
+  claim effort.is_spent() or task.is_settled_by(best)
 
   state = Search(task)
-  var best: Answer? = none
-  state.explore(state.first_start(), edit best)
-  prove every ties: Ties { task.rules_out(best, ties) } by { no_rival_is_left(state, best, ties) }
-
-  best
+  state.explore(state.first_start(), edit effort, edit best)
+  prove every ties: Ties {
+    if not effort.is_spent() { task.rules_out(best, ties) }
+  } by {
+    no_rival_is_left(state, best, ties)
+  }
 }
 
 fn Search.new(task: Task) -> Search {
@@ -142,12 +147,13 @@ fn Search.first_start(self) -> Start {
 }
 
 // Tries every way to finish the tie-up: first those that have some candidate, and then the rest.
-fn Search.explore(self, take start: Start, edit best: Answer?) {
+fn Search.explore(self, take start: Start, edit effort: Effort, edit best: Answer?) {
   proved require @is_sound(start), @task.bears_out(best)
   claim terminates
   claim never panics except ["deep recursion", prelude.Slice.sum]
   claim @task.bears_out(best) and is_no_worse(best, old best)
-  claim every rival: List<Lift> { not @is_sought(rival, old start, best) }
+  claim (effort.left is none) == (old effort.left is none)
+  claim effort.is_spent() or every rival: List<Lift> { not @is_sought(rival, old start, best) }
   decreases @task.treadles - start.tied.size
 
   @drop_narrow(edit start)
@@ -160,6 +166,7 @@ fn Search.explore(self, take start: Start, edit best: Answer?) {
 
     decreases start.open.size
 
+    effort.spend(4 * start.open.size)
     slack = @slack(start, best)
     if slack < 0 { return }
     if start.tied.size == @task.treadles or start.open.is_empty() {
@@ -169,7 +176,8 @@ fn Search.explore(self, take start: Start, edit best: Answer?) {
 
     at = @next_candidate(start, slack) else return
     next = @split_off(edit start, at)
-    @explore(next, edit best)
+    @explore(next, edit effort, edit best)
+    if effort.is_spent() { return }
   }
 }
 

@@ -1,4 +1,4 @@
-// Proves what both searches rely on: that treadles can trade places, and that no two sheds are made
+// Proves what the searches rely on: that treadles can trade places, and that no two sheds are made
 // by the same treadles. Nothing here runs. Sheds are given by their indexes in the task.
 part of tying
 

@@ -1,21 +1,13 @@
 // Chooses the treadles that each pick presses.
-import ./by_shaft
-import ./by_shed
 import ./draft { Count, Draft, Shaft }
 import ./sheds {
   Shed, TieUp, Ties, are_different, are_heaviest_first, different_sheds, is_wide, press_for, row_of,
 }
 import ./treadling { Press, can_give, can_tie, two_footed }
+import ./turns
 import ./tying { Task }
 
 part pressing
-
-// Both searches find a best tie-up. With up to this many more sheds than treadles, the one that
-// goes shed by shed was the quicker on the hardest drafts.
-const few_extra_sheds = 6
-
-// With more sheds than that, and up to this many treadles, the one that goes shaft by shaft was.
-const few_treadles = 10
 
 // How many treadles she can press at once.
 pub type Feet = Int where 1 <= it <= 2, "has to be 1 or 2"
@@ -118,12 +110,5 @@ fn Treadles.best_tie_up(self, sheds: [Shed], shafts: Size) -> TieUp? {
     return none
   }
 
-  is_crowded = sheds.size - @count > few_extra_sheds
-  best = if is_crowded and @count <= few_treadles {
-    by_shaft.search(task)
-  } else {
-    by_shed.search(task)
-  }
-
-  best?.tie_up
+  turns.search(task)?.tie_up
 }

@@ -1,7 +1,5 @@
 import random
-import ./by_shed
-import ./by_treadle
-import ./sheds { Row, different_sheds, press_for }
+import ./sheds { Row, TieUp, different_sheds, press_for }
 
 // Makes up a task that's near the edge of what fits. Most of its sheds come from a hidden tie-up.
 fn made_up_task(seed: u64, shafts: Size, treadles: Size) -> Task {
@@ -27,13 +25,18 @@ fn two_footed(task: Task, tie_up: TieUp) -> Int {
   )
 }
 
+// Counts the picks that take two feet in what the methods find. If there are several, each is
+// stopped many times on the way.
+fn fewest_by(methods: [Method], task: Task) -> Int? {
+  take_turns(task, methods, 1).map(answer => two_footed(task, answer.tie_up))
+}
+
 type Width = Int where 3 <= it <= 9
 type Few = Int where 1 <= it <= 8
 
 test "the two searches do equally well" (seed: u64, shafts: Width, treadles: Few) {
   task = made_up_task(seed, shafts, treadles)
-  expect search(task).map(answer => two_footed(task, answer.tie_up))
-    == by_shed.search(task).map(answer => two_footed(task, answer.tie_up))
+  expect fewest_by([:by_shaft], task) == fewest_by([:by_shed], task)
 }
 
 type Narrow = Int where 1 <= it <= by_treadle.most_shafts
@@ -41,14 +44,24 @@ type Several = Int where 1 <= it <= 9
 
 test "the search by treadle does as well" (seed: u64, shafts: Narrow, treadles: Several) {
   task = made_up_task(seed, shafts, treadles)
-  expect by_treadle.search(task).map(answer => two_footed(task, answer.tie_up))
-    == search(task).map(answer => two_footed(task, answer.tie_up))
+  expect fewest_by([:by_treadle], task) == fewest_by([:by_shaft], task)
+}
+
+test "taking turns does as well as one whole search" (seed: u64, shafts: Narrow, treadles: Few) {
+  task = made_up_task(seed, shafts, treadles)
+  var rng = random.new(seed), methods: List<Method> = [:by_shed, :by_treadle, :by_shaft]
+  rng.shuffle(edit methods)
+  expect fewest_by(methods, task) == fewest_by([:by_shaft], task)
 }
 
 test "ten treadles can make 55 sheds, and fourteen can make 105" {
   (treadles, pairs) = each((10, 45), (14, 91))
-  rows = pairs_of(treadles)
-    .map(pair => List.filled_by(treadles, at => at == pair.first or at == pair.second))
-  task = Task.new(different_sheds(rows), treadles, treadles)
-  expect search(task).map(answer => two_footed(task, answer.tie_up)) == pairs
+  var rows = List<Row>()
+  for second in 0..treadles {
+    for first in 0..=second {
+      rows.push(List.filled_by(treadles, at => at == first or at == second))
+    }
+  }
+
+  expect fewest_by([:by_shaft], Task.new(different_sheds(rows), treadles, treadles)) == pairs
 }
