@@ -1825,3 +1825,40 @@ test "she's told why just if she has to rethread onto as many shafts as she had"
     }
   })
 }
+
+const may_take_long =
+  "rethread: finding the best tie-up may take long. Leave out --treadles to get a lift plan.\n"
+
+// Each shaft rises alone, and then with the next.
+fn two_sheds_a_shaft(shafts: Size) -> Text {
+  List
+    .filled_by(
+      shafts,
+      at => "threading: {at + 1}\nliftplan: {at + 1} {at + 1}+{(at + 1) % shafts + 1}",
+    )
+    .join("\n")
+}
+
+test "she's told once that a search may take long, beyond 8 shafts or 10 treadles" with scenarios {
+  (shafts, treadles) = (each(8, 9), each(10, 11))
+  with_tool(() => {
+    result = run_command("-s {shafts} --treadles {treadles}", input: two_sheds_a_shaft(shafts))
+    expect result.exit_code == 0 and not result.stdout.contains("long")
+    expect result.stderr == if shafts > 8 or treadles > 10 { may_take_long } else { "" }
+  })
+}
+
+test "she isn't told so if no search is needed" with scenarios {
+  options = each(
+    "--shafts 12",
+    "--shafts 12 --treadles 24",
+    "--shafts 12 --treadles 14 --feet 1",
+    "--shafts 12 --treadles 6",
+    "--shafts 11 --treadles 14",
+    "--shafts 12 --treadles 14 --heddles 1,1,1,1,1,1,1,1,1,1,1,0",
+  )
+  with_tool(() => {
+    result = run_command(options, input: two_sheds_a_shaft(12))
+    expect result.exit_code <= 1 and result.stderr == ""
+  })
+}
