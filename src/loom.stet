@@ -71,11 +71,49 @@ spec fn Loom.can_treadle(self, original: Draft, draft: Draft, treadling: Treadli
     and @can_press(treadling)
 }
 
-pub fn Loom.fit(self, original: Draft) -> Fitting {
+// What `thread` hands on to `fit`, whose claims say what each part means for her.
+spec fn Loom.is_best_threading(self, original: Draft, fitting: Fitting) -> Bool {
+  draft = fitting.draft
+  fewest = fitting.fewest_shafts
+  taken = shafts_taken(draft.threading, @shafts)
+  verdict_is_right = match fitting.verdict {
+    :fits => @can_weave(draft) and draft.lifts_within(@shafts) and fewest <= taken
+    :too_few_shafts => needs_more_than(original, @shafts) and draft.fits_on(fewest)
+    :too_few_heddles => @heddles is not :plenty and draft.fits_on(@shafts) and draft.fits_on(fewest)
+    :too_few_treadles(_) => false
+  }
+
+  verdict_is_right
+    and fitting.treadling is none
+    and same_cloth(original, draft)
+    and draft.has_no_slips()
+    and (every other: Draft {
+      if same_cloth(original, other) and @can_weave(other) {
+        fitting.verdict is :fits and draft.shafts_used() <= shafts_taken(other.threading, @shafts)
+      }
+    })
+    and not needs_more_than(original, fewest)
+    and (fewest == 0 or needs_more_than(original, fewest - 1))
+    and (if @can_keep(original, fewest) {
+      fitting.verdict is :fits and draft.threading == original.threading
+    } else {
+      @heddles is not :plenty or draft.fits_on(fewest)
+    })
+    and (fitting.verdict is not :fits
+      or draft.threading == original.threading
+      or not @can_weave(original)
+      or taken < shafts_taken(original.threading, @shafts))
+}
+
+// Finishes what `thread` began, by tying up any treadles. They're separate steps so that she can be
+// told in between that this one may take long.
+pub fn Loom.fit(self, original: Draft, threaded: Fitting) -> Fitting {
+  proved require @is_best_threading(original, threaded)
+
   // She always gets an answer, unless the stack runs out or a sum overflows. That would take far
   // more shafts or treadles than any loom has.
   claim terminates
-  claim never panics except ["deep recursion", prelude.Slice.sum, search.running_totals]
+  claim never panics except ["deep recursion", prelude.Slice.sum]
 
   claim same_cloth(original, result.draft)
   claim result.draft.has_no_slips()
@@ -106,9 +144,9 @@ pub fn Loom.fit(self, original: Draft) -> Fitting {
   }
 
   // The treadles are only blamed if nothing else falls short, and they never change the threading.
-  claim (result.verdict is :fits | :too_few_treadles(_)) == (@thread(original).verdict is :fits)
+  claim (result.verdict is :fits | :too_few_treadles(_)) == (threaded.verdict is :fits)
   claim if result.verdict is :too_few_treadles(_) { @treadles is not none }
-  claim if result.verdict is :fits { result.draft.threading == @thread(original).draft.threading }
+  claim if result.verdict is :fits { result.draft.threading == threaded.draft.threading }
 
   // No threading that her loom can weave takes fewer shafts, spare ones included.
   claim if result.verdict is :fits {
@@ -147,7 +185,6 @@ pub fn Loom.fit(self, original: Draft) -> Fitting {
       or shafts_taken(result.draft.threading, @shafts) < shafts_taken(original.threading, @shafts)
   }
 
-  threaded = @thread(original)
   treadles = @treadles else return threaded
   if threaded.verdict is not :fits { return threaded }
 
@@ -188,6 +225,12 @@ pub fn Loom.fit(self, original: Draft) -> Fitting {
       Fitting { ..threaded, draft: Draft { ..threaded.draft, lifts }, treadling }
     }
   }
+}
+
+// Says whether `fit` will come to a search for a tie-up that isn't known to be quick.
+pub fn Loom.may_take_long(self, threaded: Fitting) -> Bool {
+  treadles = @treadles else return false
+  threaded.verdict is :fits and treadles.may_take_long(threaded.draft.lifts, threaded.fewest_shafts)
 }
 
 // Says why she has to rethread, if that saves her no shaft.
@@ -258,58 +301,10 @@ fn Loom.as_threaded(self, original: Draft, fewest: Size) -> Draft? {
 }
 
 // Fits the draft to the loom's shafts and heddles, and leaves its treadles out of it.
-fn Loom.thread(self, original: Draft) -> Fitting {
-  claim result.treadling is none and result.verdict is not :too_few_treadles(_)
+pub fn Loom.thread(self, original: Draft) -> Fitting {
   claim terminates
   claim never panics except ["deep recursion", prelude.Slice.sum, search.running_totals]
-
-  claim same_cloth(original, result.draft)
-  claim result.draft.has_no_slips()
-  claim if result.verdict is :fits {
-    @can_weave(result.draft) and result.draft.lifts_within(@shafts)
-  }
-
-  // She's never refused when some threading would do.
-  claim if result.verdict is not :fits {
-    every other: Draft {
-      if same_cloth(original, other) { not @can_weave(other) }
-    }
-  }
-
-  // Nor does any threading that her loom can weave take fewer shafts, spare ones included.
-  claim if result.verdict is :fits {
-    every other: Draft {
-      if same_cloth(original, other) and @can_weave(other) {
-        result.draft.shafts_used() <= shafts_taken(other.threading, @shafts)
-      }
-    }
-  }
-
-  claim if result.verdict is :fits {
-    result.fewest_shafts <= shafts_taken(result.draft.threading, @shafts)
-  }
-
-  claim if result.verdict is :too_few_shafts { needs_more_than(original, @shafts) }
-  claim if result.verdict is :too_few_heddles {
-    @heddles is not :plenty and result.draft.fits_on(@shafts)
-  }
-
-  // Some threading gives the cloth on `fewest_shafts`, and none does on fewer.
-  claim not needs_more_than(original, result.fewest_shafts)
-  claim if result.fewest_shafts > 0 { needs_more_than(original, result.fewest_shafts - 1) }
-  claim if result.verdict is not :fits { result.draft.fits_on(result.fewest_shafts) }
-  claim if @heddles is :plenty and not @can_keep(original, result.fewest_shafts) {
-    result.draft.fits_on(result.fewest_shafts)
-  }
-
-  claim if @can_keep(original, result.fewest_shafts) {
-    result.verdict is :fits and result.draft.threading == original.threading
-  }
-
-  claim if result.verdict is :fits and result.draft.threading != original.threading {
-    not @can_weave(original)
-      or shafts_taken(result.draft.threading, @shafts) < shafts_taken(original.threading, @shafts)
-  }
+  claim @is_best_threading(original, result)
 
   reduced = reduction.reduce(original)
   fewest_shafts = reduced.highest_shaft()

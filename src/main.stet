@@ -84,7 +84,7 @@ fn run(options: Options) -> u8 {
   // The page and the exit code report the fitting of that draft to her loom.
   claim before printout.write(hers, her_loom, shown, _) {
     (last Options.loom returned given and identical(given, her_loom))
-      and any Loom.fit(used, draft) returned answer {
+      and any Loom.fit(used, draft, _) returned answer {
         identical(used, her_loom) and identical(draft, hers) and identical(answer, shown)
       }
   }
@@ -102,7 +102,14 @@ fn run(options: Options) -> u8 {
 
   loom = options.loom()
   original = read_draft(options.draft)
-  fitting = loom.fit(original)
+  threaded = loom.thread(original)
+  if loom.may_take_long(threaded) {
+    Log.line(
+      "rethread: finding the best tie-up may take long. Leave out --treadles to get a lift plan."
+    )
+  }
+
+  fitting = loom.fit(original, threaded)
 
   // If the guild's process dies, the call to it panics.
   cloth = tasks.isolated(() => checked_cloth(original, fitting.draft)) catch tasks.StopReport(_) {

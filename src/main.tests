@@ -1862,3 +1862,12 @@ test "she isn't told so if no search is needed" with scenarios {
     expect result.exit_code <= 1 and result.stderr == ""
   })
 }
+
+test "repeated sheds, empty picks and spare shafts don't make a search seem long" with scenarios {
+  (shafts, treadles) = each((8, 10), (12, 24))
+  input = two_sheds_a_shaft(shafts) + "\nthreading: 1 1\nliftplan: 2+1 - 1"
+  with_tool(() => {
+    result = run_command("--shafts 16 --heddles 1 --treadles {treadles}", input: input)
+    expect result.stdout.starts_with("It fits, on {shafts + 2} shafts") and result.stderr == ""
+  })
+}

@@ -95,19 +95,23 @@ test "the note about loose ends is only there if an end is loose" {
   expect threading(draft_of([1, place], [])).contains("never rises") == (place == 0)
 }
 
+fn verdict_on(loom: Loom, original: Draft) -> Text {
+  verdict(original, loom, loom.fit(original, loom.thread(original)))
+}
+
 test "the headline counts the shafts that have ends, and not the gaps between them" {
   original = draft_of([1, 2, 3, 4, 5, 5, 5], [[1, 2], [3, 4, 5]])
   loom = Loom { shafts: 8, heddles: :by_shaft([0, 2, 0, 2, 0, 2, 0, 2]) }
-  expect verdict(original, loom, loom.fit(original)) == """
+  expect verdict_on(loom, original) == """
     It fits, on 4 shafts: 2 for the cloth, and 2 more to have enough heddles.
     The original uses 5 shafts, and your loom has 8.
 
     """
 
   wider = Loom { shafts: 4, heddles: :by_shaft([0, 3, 2, 2]) }
-  expect verdict(original, wider, wider.fit(original))
+  expect verdict_on(wider, original)
     .starts_with("It fits, on 3 shafts: 2 for the cloth, and 1 more to have enough heddles.\n")
 
   roomy = Loom { shafts: 3, heddles: :by_shaft([0, 9, 9]) }
-  expect verdict(original, roomy, roomy.fit(original)).starts_with("It fits, on 2 shafts.\n")
+  expect verdict_on(roomy, original).starts_with("It fits, on 2 shafts.\n")
 }

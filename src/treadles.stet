@@ -66,6 +66,20 @@ pub fn Treadles.plan(self, draft: Draft) -> Footwork {
   :presses(presses)
 }
 
+// Says whether `plan` has to search, and that isn't known to be quick, for a cloth that needs this
+// many shafts.
+pub fn Treadles.may_take_long(self, lifts: [Set<Shaft>], shafts: Size) -> Bool {
+  if @feet == 1 or turns.is_quick(shafts, @count) { return false }
+
+  sheds = Set.of(lifts.map(lift => lift.keys().sorted())).count(shed => not shed.is_empty())
+  sheds > @count and @has_pairs_for(sheds)
+}
+
+// Each shed needs a treadle or a pair of them that no other has.
+fn Treadles.has_pairs_for(self, sheds: Size) -> Bool {
+  2 * sheds <= i128(@count) * (i128(@count) + 1)
+}
+
 // She has the treadles and the feet to make every shed with this tie-up.
 spec fn Treadles.can_work(self, ties: Ties, sheds: [Shed]) -> Bool {
   ties.rows.size <= @count and every shed in sheds { @can_make(ties, shed.row) }
@@ -99,8 +113,7 @@ fn Treadles.best_tie_up(self, sheds: [Shed], shafts: Size) -> TieUp? {
     return none
   }
 
-  // Each shed needs a treadle or a pair of them that no other has.
-  if i128(@count) * (@count + 1) < 2 * sheds.size {
+  if not @has_pairs_for(sheds.size) {
     prove every other: Ties {
       if task.is_met_by(other) { false }
     } by {

@@ -12,10 +12,17 @@ import ./tying { Answer, Task }
 const few_treadles = 10
 const few_extra_sheds = 6
 
+// With up to this many shafts as well, every search that was timed took seconds at most.
+const few_shafts = 8
+
 // This is long enough for the search by shed to finish most drafts.
 const first_turn = 50_000_000
 
 type Method = by_shed | by_treadle | by_shaft
+
+pub fn is_quick(shafts: Int, treadles: Int) -> Bool {
+  shafts <= few_shafts and treadles <= few_treadles
+}
 
 pub fn search(task: Task) -> Answer? {
   claim terminates
