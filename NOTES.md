@@ -1,7 +1,9 @@
 # Notes
 
 ## Open questions
-None.
+1. The aim is seconds on up to 8 shafts and 14 treadles. Standard weaves meet it, but a few samplers of
+   several twills take minutes or longer on 12 to 14 treadles, as README.md says. She's told that it may
+   take long. Is that enough for those?
 
 ## Rules that always hold
 1. Each of my floating selvages is still a floating selvage, at the same end, and no other end becomes
