@@ -81,11 +81,6 @@ fn pairs_of(treadles: Size) -> List<Pair> {
   var pairs = List.filled_by(treadles, treadle => Pair { first: treadle, second: treadle })
   for second in 0..treadles {
     invariant 2 * (pairs.size - treadles) == second * (second - 1)
-    invariant every pair in pairs { pair.first < treadles and pair.second < treadles }
-    invariant every at in 0..treadles { pairs[at] == Pair { first: at, second: at } }
-    invariant every b in 0..second {
-      every a in 0..b { pairs.has(Pair { first: a, second: b }) }
-    }
 
     pairs += List.filled_by(second, first => Pair { first, second })
   }
@@ -232,11 +227,6 @@ fn Search.narrow(
   var narrowed = List<List<Choice>>()
   for shaft, earlier in choices {
     invariant narrowed.size == shaft
-    invariant every ties: Ties {
-      if @agrees(ties, chosen) and not @task.rules_out(best, ties) {
-        @has_choices(ties, narrowed, chosen)
-      }
-    }
 
     if chosen[shaft] is not none {
       narrowed.push([])
@@ -313,7 +303,6 @@ fn Search.split(self, groups: [Group], shaft: Size, choice: Choice) -> List<Grou
   raising = @raising[shaft]
   var parts = List<Group>()
   for at, group in groups {
-    invariant @has_only_sheds(parts)
     invariant every ties: Ties {
       if @are_groups(groups, ties) and @is_choice(choice, ties, shaft) {
         (every each in parts { @holds(each, ties) })

@@ -200,8 +200,6 @@ proof fn singles_run_out(state: Search, group: Group, singles: u64, ties: Ties) 
 
   prove every shed in group.sheds.members() {
     if state.task.is_alone(ties, shed) { has_bit(singles, state.task.pair_of(ties, shed).0) }
-  } by {
-    prove state.pairs[state.task.pair_of(ties, shed).0].first == state.task.pair_of(ties, shed).0
   }
 
   tying.treadles_run_out(state.task, ties, group.sheds.members(), bits.ones_of(singles))
@@ -276,16 +274,6 @@ proof fn tidying_lowers_lateness(ties: Ties, shaft: Int, at: Int, top: Int) {
   if top > 0 { tidying_lowers_lateness(ties, shaft, at, top - 1) }
 }
 
-proof fn swapped_twins_agree(state: Search, chosen: [Choice?], twins: u64, ties: Ties, at: Int) {
-  require ties.rows.size == state.task.treadles, 0 <= at, at + 1 < ties.rows.size
-  require are_twins(twins, chosen, state.task.treadles),
-    has_bit(twins, at),
-    state.agrees(ties, chosen)
-  claim state.agrees(swapped(ties, at, at + 1), chosen)
-
-  prove state.pairs[at].first == at and state.pairs[at + 1].first == at + 1
-}
-
 // Twins can trade places until the shaft's ties are tidy.
 proof fn twins_are_alike(
   state: Search,
@@ -309,7 +297,6 @@ proof fn twins_are_alike(
 
   if range_list(0, 64).find_where(at => is_untidy(ties, shaft, twins, at)) is some(untidy) {
     tidying_lowers_lateness(ties, shaft, untidy, state.task.treadles)
-    swapped_twins_agree(state, chosen, twins, ties, untidy)
     tying.swap_is_as_good(state.task, ties, untidy, untidy + 1)
     twins_are_alike(state, chosen, shaft, twins, best, swapped(ties, untidy, untidy + 1))
   } else {

@@ -168,7 +168,6 @@ proof fn unused_treadles_are_alike(
   } else {
     second = min(other, max(used, first + 1))
     swap_follows_plan(task, plan, used, halfway, second, other)
-    tying.swap_keeps_shed(halfway, second, other, row)
     prove presses(swapped(halfway, second, other), first, second, row)
     prove task.rules_out(best, swapped(halfway, second, other))
   }

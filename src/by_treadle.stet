@@ -90,8 +90,6 @@ fn lift_of(row: [Bool]) -> Lift {
 
   var lift: Lift = 0
   for shaft, rises in row {
-    invariant every at in 0..most_shafts { has_bit(lift, at) == (at < shaft and row[at]) }
-
     if rises { lift = with_shaft(lift, shaft) }
   }
 
@@ -131,11 +129,6 @@ fn Search.first_start(self) -> Start {
   }
 
   prove start.open.all_distinct(each => each.lift) by { lifts_differ(self) }
-  prove every lift: Lift {
-    any each in start.open { each.lift == lift }
-  } by {
-    prove all[lift] == lift
-  }
 
   prove every rival: List<Lift> {
     if rival.size == @task.treadles { @follows(rival, start) }
@@ -158,8 +151,6 @@ fn Search.explore(self, take start: Start, edit effort: Effort, edit best: Answe
 
   @drop_narrow(edit start)
   loop {
-    invariant @is_sound(start) and start.tied == (old start).tied
-    invariant @task.bears_out(best) and is_no_worse(best, old best)
     invariant every rival: List<Lift> {
       if @is_sought(rival, old start, best) { @follows(rival, start) }
     }
@@ -284,9 +275,6 @@ fn Search.slack(self, start: Start, best: Answer?) -> i128 {
   room = @task.treadles - start.tied.size
   var picks = Totals(room), by_sheds = Totals(room), by_others = Totals(room)
   for at, each in start.open {
-    invariant picks.sums.size == room + 1
-      and by_sheds.sums.size == room + 1
-      and by_others.sums.size == room + 1
     invariant every rival: List<Lift> {
       picks.covers(taken(rival, start.open[..at], true), picks_taken(rival, start.open[..at]))
         and by_sheds.covers(
@@ -310,7 +298,6 @@ fn Search.slack(self, start: Start, best: Answer?) -> i128 {
 
   var most: i128 = -1
   for alone in 0..room + 1 {
-    invariant -1 <= most <= 1 << 64
     invariant every done in 0..alone {
       if is_better(start.two_footed - picks.sums[done], best) {
         by_sheds.sums[done] + by_others.sums[room - done] <= most
@@ -330,7 +317,6 @@ fn Search.slack(self, start: Start, best: Answer?) -> i128 {
     rival_is_within_reach(self, rival, start, room)
     alone = taken(rival, start.open, true)
     prove is_better(start.two_footed - picks.sums[alone], best)
-    prove by_sheds.sums[alone] + by_others.sums[room - alone] >= 2 * start.unmade.size()
   }
 
   most - 2 * start.unmade.size()
@@ -364,13 +350,9 @@ fn Search.next_candidate(self, start: Start, slack: i128) -> Size? {
   lift = @lifts[shed]
   within = start.open.map(each => each.lift).filter(each => joined(each, lift) == lift)
   proof joining_is_a_union()
-  prove every each in start.open {
-    if joined(each.lift, lift) == lift { within.has(each.lift) }
-  }
 
   var chosen: Size? = none, most = (false, 0)
   for at, each in start.open {
-    invariant if chosen is some(index) { index < at }
     invariant if chosen is none {
       every done in start.open[..at] {
         not done.makes.holds(shed)
@@ -407,9 +389,7 @@ fn Search.hardest_shed(self, start: Start) -> Size? {
 
     var ways: i128 = 0
     partners.clear()
-    for at, each in start.open {
-      invariant 0 <= ways <= at << 56
-
+    for each in start.open {
       if joined(each.lift, lift) != lift { continue }
       if each.makes.has(shed) {
         ways += 1

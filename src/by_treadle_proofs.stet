@@ -126,7 +126,6 @@ proof fn all_follow_at_first(state: Search, rival: [Lift], start: Start) {
 
   pigeonhole(start.open.filter(each => rival.has(each.lift)), each => each.lift, rival)
   sheds = start.open[..state.lifts.size]
-  prove start.two_footed == sheds.sum(each => each.picks)
   prove state.cost(rival) == sheds.sum(each => if rival.has(each.lift) { 0 } else { each.picks })
   prove start.two_footed - picks_taken(rival, sheds) == state.cost(rival)
 }
@@ -173,13 +172,7 @@ proof fn others_can_go(state: Search, rival: [Lift], before: Start, after: Start
 
   claim state.follows(rival, after)
 
-  prove every each in before.open {
-    if rival.has(each.lift) { own.has(each) }
-  }
-
-  prove every each in own { after.open.has(each) }
   prove picks_taken(rival, before.open) == own.sum(each => each.picks)
-  prove picks_taken(rival, after.open) == own.sum(each => each.picks)
 }
 
 proof fn joining_is_a_union() {
@@ -257,7 +250,6 @@ proof fn widening_is_as_good(
   }
 
   prove every lift in state.lifts { can_make(after, lift) }
-  prove state.cost(after) <= state.cost(rival)
 }
 
 // The rival is this tie-up.
@@ -310,11 +302,7 @@ proof fn rival_does_as_well(state: Search, rival: [Lift], ties: Ties) {
     joined_by_shaft(one, other, lift)
   }
 
-  prove every shed, lift in state.lifts { rival.has(lift) == state.task.is_alone(ties, shed) } by {
-    joining_is_a_union()
-  }
-
-  tying.cost_adds_up(state.task, ties)
+  prove every shed, lift in state.lifts { rival.has(lift) == state.task.is_alone(ties, shed) }
 }
 
 // The tie-up has all of the rival's treadles, less any shafts that the draft doesn't have.
@@ -402,13 +390,6 @@ proof fn shed_has_two_halves(state: Search, rival: [Lift], start: Start, shed: I
         halves >= 2
       }
     }
-  } by {
-    sum_without(start.open, max(a, b), each => state.credit(rival, start.open, each, shed))
-    sum_without(
-      start.open.without(max(a, b)),
-      min(a, b),
-      each => state.credit(rival, start.open, each, shed),
-    )
   }
 
   joining_is_a_union()
@@ -417,8 +398,6 @@ proof fn shed_has_two_halves(state: Search, rival: [Lift], start: Start, shed: I
 proof fn lifts_differ(state: Search) {
   claim every b in 0..state.lifts.size {
     every a in 0..b { state.lifts[a] != state.lifts[b] }
-  } by {
-    prove state.task.sheds[a].row != state.task.sheds[b].row
   }
 }
 
@@ -484,8 +463,6 @@ proof fn halves_are_enough(state: Search, rival: [Lift], start: Start, room: Siz
     shed => start.open.sum(each => state.credit(rival, start.open, each, shed)),
     each => sheds.sum(shed => state.credit(rival, start.open, each, shed)),
   )
-  prove 2 * sheds.size
-    <= start.open.sum(each => sheds.sum(shed => state.credit(rival, start.open, each, shed)))
   prove every each in start.open {
     sheds.sum(shed => state.credit(rival, start.open, each, shed))
       <= if rival.has(each.lift) { state.halves(each, start.unmade, room) } else { 0 }

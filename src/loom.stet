@@ -252,9 +252,7 @@ fn Loom.obstacle_to(self, draft: Draft) -> Obstacle? {
   }
 
   tallies = draft.tallies()
-  for at, tally in tallies {
-    invariant every done in tallies[..at] { @can_take(draft, done.shaft) }
-
+  for tally in tallies {
     if tally.shaft > @shafts { return :missing(tally.shaft) }
     heddles: Int = match @heddles {
       :plenty => continue
@@ -291,10 +289,7 @@ fn Loom.as_threaded(self, original: Draft, fewest: Size) -> Draft? {
   prove every shaft: Shaft {
     if original.threading.has(shaft) { original.raises(shaft) }
   } by {
-    if not original.raises(shaft) {
-      shortage.idle_shaft_is_saved(original, shaft, @shafts)
-      prove @can_weave(shortage.unthreaded(original, shaft))
-    }
+    if not original.raises(shaft) { shortage.idle_shaft_is_saved(original, shaft, @shafts) }
   }
 
   original.without_empty_lifts()

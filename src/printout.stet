@@ -80,16 +80,11 @@ fn table_rows(draft: Draft) -> List<Tally> {
   tallies = draft.tallies()
   var rows = List<Tally>(), below = 0
   for at, tally in tallies {
-    invariant below == if at == 0 { 0 } else { tallies[at - 1].shaft }
     invariant rows.size <= 101 * at
     invariant every row in rows { row.shaft <= below and row.ends == draft.ends_on(row.shaft) }
     invariant every done in tallies[..at] { rows.has(done) }
-    invariant every b in 0..rows.size {
-      every a in 0..b { rows[a].shaft < rows[b].shaft }
-    }
 
     gap = tally.shaft - below - 1
-    prove every place in draft.threading { not (below < place < tally.shaft) }
     if gap <= longest_gap_shown {
       rows += List.filled_by(gap, step => Tally { shaft: below + 1 + step, ends: 0 })
     }

@@ -27,6 +27,7 @@ pub fn Totals.consider(edit self, value: Size) {
   }
 
   for n in reverse 1..@sums.size {
+    // Going down, each sum builds on one that lacks the value, so the value is never counted twice.
     invariant @sums.size == (old @sums).size and every at, sum in @sums {
       sum
         == if at < n or at == 0 {

@@ -56,7 +56,6 @@ pub proof fn any_threading_will_do(presses: [Press], from: Draft, to: Draft) {
     }
   } by {
     if to.threading.find(shaft) is some(end) {
-      prove from.is_up(end, pick)
       source = Shaft(from.threading[end])
       prove every at in 0..presses.size { from.lifts[at].has(source) == to.lifts[at].has(shaft) }
     }

@@ -69,12 +69,9 @@ fn take_turns(task: Task, methods: [Method], first: Steps) -> Answer? {
   var best: Answer? = none
   var turn: Int? = if methods.size > 1 { first } else { none }
   while turn is some(steps) {
-    invariant task.bears_out(best) and (turn else 1) > 0
     decreases if turn is some(length) { Int.max_value() - length + 1 } else { 0 }
 
     for method in methods {
-      invariant task.bears_out(best)
-
       if method.finishes(task, Steps(steps), edit best) { return best }
     }
 
