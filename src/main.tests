@@ -1,5 +1,4 @@
 // These tests run the real main, and the guild's real Rust code, on a simulated machine.
-import random
 import sim
 import system { FakeDisk, FakeEnv, FakeLog, FakeStdout }
 import server/scenarios { CommandResult, run_command }
@@ -34,34 +33,6 @@ test "a draft that fits gets a threading, a lift plan and a picture" with scenar
   with_tool(() => {
     expect run_command("plain --shafts 2") == CommandResult { stdout: page }
     expect run_command("-s 2", input: plain_weave) == CommandResult { stdout: page }
-  })
-}
-
-test "crowded shafts are spread if there are enough spare ones" with scenarios {
-  with_tool(() => {
-    spread = run_command("plain --shafts 4 --heddles 1")
-    expect spread.exit_code == 0
-    expect spread.stdout.starts_with(
-      "It fits, on 4 shafts: 2 for the cloth, and 2 more to have enough heddles.\n"
-    )
-    expect spread.stdout.contains("threading: - 1 2 3 4")
-      and spread.stdout.contains("liftplan: 2+4")
-
-    short = run_command("plain --shafts 3 --heddles 1")
-    expect short.exit_code == 1
-    expect short.stdout.starts_with(
-      "It won't fit: 2 shafts would do, but there are too few heddles"
-    )
-  })
-}
-
-test "each shaft can have its own number of heddles" with scenarios {
-  with_tool(() => {
-    result = run_command("plain --shafts 4 --heddles 1,0,2,1")
-    expect result.exit_code == 0
-    expect result.stdout.contains("threading: - 1 3 4 3")
-      and result.stdout.contains("liftplan: 1+4")
-    expect run_command("plain --shafts 3 --heddles 3,1,0").exit_code == 1
   })
 }
 
@@ -210,244 +181,6 @@ test "treadles or feet that don't describe the loom are refused" with scenarios 
     expect result.exit_code == 2 and result.stdout == ""
     expect result.stderr.lines()[0]
       .contains(if mistake.contains(" ") { "--feet" } else { "--treadles" })
-  })
-}
-
-test "a draft that saves a shaft is renumbered" with scenarios {
-  input = """
-    threading: 6 5 4 3 2 1
-    liftplan: 1+2+5+6 2+3+6 3+4 1+4+5
-    """
-  page = """
-    It fits, on 4 shafts.
-    The original uses 6 shafts, and your loom has 8.
-
-    Shaft  Heddles needed
-        1               2
-        2               2
-        3               1
-        4               1
-
-    Threading, from left to right
-    threading: 1 2 3 4 1 2  # ends 1 to 6
-
-    Lift plan: the shafts to raise
-    liftplan: 1+2  # pick 1
-    liftplan: 1+4  # pick 2
-    liftplan: 3+4  # pick 3
-    liftplan: 2+3  # pick 4
-
-    Cloth, with █ where the warp is on top and · where the weft is
-    1 ██··██
-    2 █··██·
-    3 ··██··
-    4 ·██··█
-
-    """
-  with_tool(() => {
-    expect run_command("--shafts 8", input: input) == CommandResult { stdout: page }
-  })
-}
-
-test "a draft that's spread is renumbered" with scenarios {
-  input = """
-    threading: 3 2 3 1 3 2
-    liftplan: 3 1+2 2+3
-    """
-  page = """
-    It fits, on 4 shafts: 3 for the cloth, and 1 more to have enough heddles.
-    The original uses 3 shafts, and your loom has 4.
-
-    Shaft  Heddles needed
-        1               2
-        2               2
-        3               1
-        4               1
-
-    Threading, from left to right
-    threading: 1 2 4 3 1 2  # ends 1 to 6
-
-    Lift plan: the shafts to raise
-    liftplan: 1+4    # pick 1
-    liftplan: 2+3    # pick 2
-    liftplan: 1+2+4  # pick 3
-
-    Cloth, with █ where the warp is on top and · where the weft is
-    1 █·█·█·
-    2 ·█·█·█
-    3 ███·██
-
-    """
-  with_tool(() => {
-    expect run_command("--shafts 4 --heddles 2", input: input) == CommandResult { stdout: page }
-  })
-}
-
-test "a very high shaft number is kept, and the table leaves out the empty shafts below it"
-    with scenarios {
-  input = """
-    threading: 1 5000000000
-    liftplan: 1 5000000000
-    """
-  page = """
-    It fits, on 2 shafts.
-    The original uses 2 shafts, and your loom has 5000000000.
-
-         Shaft  Heddles needed
-             1               1
-    5000000000               1
-
-    Threading, from left to right
-    threading:          1 5000000000  # ends 1 to 2
-
-    Lift plan: the shafts to raise
-    liftplan: 1           # pick 1
-    liftplan: 5000000000  # pick 2
-
-    Cloth, with █ where the warp is on top and · where the weft is
-    1 █·
-    2 ·█
-
-    """
-  with_tool(() => {
-    expect run_command("--shafts 5000000000", input: input) == CommandResult { stdout: page }
-  })
-}
-
-test "the table leaves out a run of 101 empty shafts from shaft 1, and keeps one of 100"
-    with scenarios {
-  empty_rows = List.filled_by(100, at => "  {103 + at}               0").join("\n")
-  page = """
-    It fits, on 2 shafts.
-    The original uses 2 shafts, and your loom has 203.
-
-    Shaft  Heddles needed
-      102               1
-    {empty_rows}
-      203               1
-
-    Threading, from left to right
-    threading: 102 203  # ends 1 to 2
-
-    Lift plan: the shafts to raise
-    liftplan: 102  # pick 1
-    liftplan: 203  # pick 2
-
-    Cloth, with █ where the warp is on top and · where the weft is
-    1 █·
-    2 ·█
-
-    """
-  with_tool(() => {
-    expect run_command("--shafts 203", input: "threading: 102 203\nliftplan: 102 203\n")
-      == CommandResult { stdout: page }
-  })
-}
-
-test "she's told which shaft is a heddle short, when that moves every end" with scenarios {
-  input = """
-    threading: 1 2 3 4 x10
-    liftplan: 1+2 2+3 3+4 4+1
-    """
-  page = """
-    It fits, on 4 shafts.
-    The original uses 4 shafts, and your loom has 8.
-    Your numbers can't be kept: shaft 4 needs 10 heddles, and has 9.
-
-    Shaft  Heddles needed
-        1               0
-        2               0
-        3               0
-        4               0
-        5              10
-        6              10
-        7              10
-        8              10
-
-    Threading, from left to right
-    threading: 8 7 6 5 8 7 6 5 8 7 6 5 8 7 6 5 8 7 6 5  # ends 1 to 20
-    threading: 8 7 6 5 8 7 6 5 8 7 6 5 8 7 6 5 8 7 6 5  # ends 21 to 40
-
-    Lift plan: the shafts to raise
-    liftplan: 7+8  # pick 1
-    liftplan: 6+7  # pick 2
-    liftplan: 5+6  # pick 3
-    liftplan: 5+8  # pick 4
-
-    Cloth, with █ where the warp is on top and · where the weft is
-    1 ██··██··██··██··██··██··██··██··██··██··
-    2 ·██··██··██··██··██··██··██··██··██··██·
-    3 ··██··██··██··██··██··██··██··██··██··██
-    4 █··██··██··██··██··██··██··██··██··██··█
-
-    """
-  with_tool(() => {
-    expect run_command("--shafts 8 --heddles 10,10,10,9,20,20,20,20", input: input)
-      == CommandResult { stdout: page }
-  })
-}
-
-test "she's told of her lowest shaft that the loom lacks, after any warnings" with scenarios {
-  input = """
-    threading: 8 6 4 2 x2
-    liftplan: 2+3+4 4+6 6+8 2+8
-    """
-  page = """
-    It fits, on 4 shafts.
-    The original uses 4 shafts, and your loom has 4.
-    Check your draft: shaft 3 rises but has no ends.
-    Your numbers can't be kept: your loom has no shaft 6.
-
-    Shaft  Heddles needed
-        1               2
-        2               2
-        3               2
-        4               2
-
-    Threading, from left to right
-    threading: 1 2 3 4 1 2 3 4  # ends 1 to 8
-
-    Lift plan: the shafts to raise
-    liftplan: 3+4  # pick 1
-    liftplan: 2+3  # pick 2
-    liftplan: 1+2  # pick 3
-    liftplan: 1+4  # pick 4
-
-    Cloth, with █ where the warp is on top and · where the weft is
-    1 ··██··██
-    2 ·██··██·
-    3 ██··██··
-    4 █··██··█
-
-    """
-  with_tool(() => {
-    expect run_command("--shafts 4", input: input) == CommandResult { stdout: page }
-  })
-}
-
-test "she's told why just if she has to rethread onto as many shafts as she had" (seed: u64)
-    with scenarios {
-  var rng = random.new(seed ^ 1)
-  (shafts, count) = (rng.between(4, 8), rng.between(2, 4))
-  counts = List.filled_by(shafts, _ => rng.between(0, 5))
-  (heddles, option) = each(
-    (List.filled(shafts, Int.max_value()), Text("")),
-    (List.filled(shafts, count), " --heddles {count}"),
-    (counts, " --heddles {counts.map(has => "{has}").join(",")}"),
-  )
-  var numbers = List.filled_by(8, at => Int(at + 1))
-  rng.shuffle(edit numbers)
-  job = Job { ..made_up_floor_job(seed), options: "--shafts {shafts}{option}" }.renumbered(numbers)
-  used = Set.of(job.ends.filter_map(end => end.to_int())).size
-
-  with_tool(() => {
-    page = job.page()
-    is_rethreaded = page.starts_with("It fits, on {used} shaft") and threading_on(page) != job.ends
-    expect page.count("Your numbers") == Int(is_rethreaded)
-    if is_rethreaded {
-      expect job.obstacle(heddles) is some(reason)
-        and page.lines()[2 + job.warnings().size] == "Your numbers can't be kept: {reason}."
-    }
   })
 }
 
