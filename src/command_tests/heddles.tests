@@ -92,3 +92,36 @@ test "the table leaves out a run of 101 empty shafts from shaft 1, and keeps one
       == CommandResult { stdout: page }
   })
 }
+
+test "a draft that is spread over unequal shafts may leave a gap" with scenarios {
+  input = """
+    threading: 1 2 1 3 4 1 3 2 1 3
+    liftplan: 1+3 2+4
+    """
+  page = """
+    It fits, on 3 shafts: 2 for the cloth, and 1 more to have enough heddles.
+    The original uses 4 shafts, and your loom has 4.
+
+    Shaft  Heddles needed
+        1               3
+        2               0
+        3               5
+        4               2
+
+    Threading, from left to right
+    threading: 3 1 4 3 1 4 3 1 3 3  # ends 1 to 10
+
+    Lift plan: the shafts to raise
+    liftplan: 3+4  # pick 1
+    liftplan: 1    # pick 2
+
+    Cloth, with █ where the warp is on top and · where the weft is
+    1 █·██·██·██
+    2 ·█··█··█··
+
+    """
+  with_tool(() => {
+    expect run_command("--shafts 4 --heddles 3,1,5,2", input: input)
+      == CommandResult { stdout: page }
+  })
+}

@@ -1,4 +1,4 @@
-// The notice that a search for a tie-up may take long, and two drafts that are hard to refuse.
+// The notice that a search for a tie-up may take long, and drafts that get it.
 import server/scenarios { CommandResult, run_command }
 import ./helpers { with_tool }
 
@@ -286,5 +286,81 @@ test "a shaded satin is refused on fourteen treadles" with scenarios {
   with_tool(() => {
     expect run_command("--shafts 8 --treadles 14", input: input)
       == CommandResult { exit_code: 1, stdout: page, stderr: may_take_long }
+  })
+}
+
+test "nine shafts get the notice, and then their tie-up" with scenarios {
+  input = """
+    threading: 1 2 3 4 5 6 7 8 9
+    liftplan: 1 2 3 4 5 6 7 8 9 1+2 3+4 5+6
+    liftplan: 8+9 x2
+    """
+  page = """
+    It fits, on 9 shafts.
+    Treadles used: 10 of 10. Picks that take two feet: 3 of 14.
+    The original uses 9 shafts, and your loom has 12.
+
+    Shaft  Heddles needed
+        1               1
+        2               1
+        3               1
+        4               1
+        5               1
+        6               1
+        7               1
+        8               1
+        9               1
+
+    Threading, from left to right
+    threading: 1 2 3 4 5 6 7 8 9  # ends 1 to 9
+
+    Tie-up: the shafts that each treadle raises
+    tieup: 1    # treadle 1
+    tieup: 2    # treadle 2
+    tieup: 3    # treadle 3
+    tieup: 4    # treadle 4
+    tieup: 5    # treadle 5
+    tieup: 6    # treadle 6
+    tieup: 7    # treadle 7
+    tieup: 8    # treadle 8
+    tieup: 9    # treadle 9
+    tieup: 8+9  # treadle 10
+
+    Treadling: the treadles to press
+    treadling: 1    # pick 1
+    treadling: 2    # pick 2
+    treadling: 3    # pick 3
+    treadling: 4    # pick 4
+    treadling: 5    # pick 5
+    treadling: 6    # pick 6
+    treadling: 7    # pick 7
+    treadling: 8    # pick 8
+    treadling: 9    # pick 9
+    treadling: 1+2  # pick 10
+    treadling: 3+4  # pick 11
+    treadling: 5+6  # pick 12
+    treadling: 10   # pick 13
+    treadling: 10   # pick 14
+
+    Cloth, with █ where the warp is on top and · where the weft is
+     1 █········
+     2 ·█·······
+     3 ··█······
+     4 ···█·····
+     5 ····█····
+     6 ·····█···
+     7 ······█··
+     8 ·······█·
+     9 ········█
+    10 ██·······
+    11 ··██·····
+    12 ····██···
+    13 ·······██
+    14 ·······██
+
+    """
+  with_tool(() => {
+    expect run_command("--shafts 12 --treadles 10", input: input)
+      == CommandResult { stdout: page, stderr: may_take_long }
   })
 }

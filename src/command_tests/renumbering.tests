@@ -181,3 +181,35 @@ test "she's told of her lowest shaft that the loom lacks, after any warnings" wi
     expect run_command("--shafts 4", input: input) == CommandResult { stdout: page }
   })
 }
+
+test "she's told of a shaft that has no heddles" with scenarios {
+  input = """
+    threading: 2 1 2
+    liftplan: 1 2
+    """
+  page = """
+    It fits, on 2 shafts.
+    The original uses 2 shafts, and your loom has 3.
+    Your numbers can't be kept: shaft 1 needs 1 heddle, and has 0.
+
+    Shaft  Heddles needed
+        1               0
+        2               2
+        3               1
+
+    Threading, from left to right
+    threading: 2 3 2  # ends 1 to 3
+
+    Lift plan: the shafts to raise
+    liftplan: 3  # pick 1
+    liftplan: 2  # pick 2
+
+    Cloth, with █ where the warp is on top and · where the weft is
+    1 ·█·
+    2 █·█
+
+    """
+  with_tool(() => {
+    expect run_command("--shafts 3 --heddles 0,2,1", input: input) == CommandResult { stdout: page }
+  })
+}

@@ -75,3 +75,65 @@ test "a draft that fits gets a threading, a lift plan and a picture" with scenar
     expect run_command("-s 2", input: plain_weave) == CommandResult { stdout: page }
   })
 }
+
+test "twill diamonds on twelve shafts come down to six" with scenarios {
+  input = """
+    # Twill diamonds on twelve shafts, with a border on each side.
+    threading: 11 12 x4
+    threading: 1 2 3 4 5 6 7 8 9 10 x4
+    threading: 1
+    threading: 12 11 x4
+
+    tieup: 1+2+3+9+10+11 2+3+4+8+9+10+12 3+4+5+7+8+9+12 4+5+6+7+8+12 1+5+6+7+11 1+2+6+10+11
+
+    treadling: 1 2 3 4 5 6 5 4 3 2
+    treadling: 1
+    """
+  page = """
+    It fits, on 6 shafts.
+    The original uses 12 shafts, and your loom has 8.
+
+    Shaft  Heddles needed
+        1              13
+        2              16
+        3               8
+        4               8
+        5               8
+        6               4
+
+    Threading, from left to right
+    threading: 1 2 1 2 1 2 1 2 1 3 4 2 5 6 5 2 4 3 1 3  # ends 1 to 20
+    threading: 4 2 5 6 5 2 4 3 1 3 4 2 5 6 5 2 4 3 1 3  # ends 21 to 40
+    threading: 4 2 5 6 5 2 4 3 1 2 1 2 1 2 1 2 1        # ends 41 to 57
+
+    Lift plan: the shafts to raise
+    liftplan: 1+3+4  # pick 1
+    liftplan: 2+3+4  # pick 2
+    liftplan: 2+4+5  # pick 3
+    liftplan: 2+5+6  # pick 4
+    liftplan: 1+5+6  # pick 5
+    liftplan: 1+3+6  # pick 6
+    liftplan: 1+5+6  # pick 7
+    liftplan: 2+5+6  # pick 8
+    liftplan: 2+4+5  # pick 9
+    liftplan: 2+3+4  # pick 10
+    liftplan: 1+3+4  # pick 11
+
+    Cloth, with █ where the warp is on top and · where the weft is
+     1 █·█·█·█·███·····█████·····█████·····█████·····███·█·█·█·█
+     2 ·█·█·█·█·███···███·███···███·███···███·███···███·█·█·█·█·
+     3 ·█·█·█·█··███·███···███·███···███·███···███·███··█·█·█·█·
+     4 ·█·█·█·█···█████·····█████·····█████·····█████···█·█·█·█·
+     5 █·█·█·█·█···███···█···███···█···███···█···███···█·█·█·█·█
+     6 █·█·█·█·██···█···███···█···███···█···███···█···██·█·█·█·█
+     7 █·█·█·█·█···███···█···███···█···███···█···███···█·█·█·█·█
+     8 ·█·█·█·█···█████·····█████·····█████·····█████···█·█·█·█·
+     9 ·█·█·█·█··███·███···███·███···███·███···███·███··█·█·█·█·
+    10 ·█·█·█·█·███···███·███···███·███···███·███···███·█·█·█·█·
+    11 █·█·█·█·███·····█████·····█████·····█████·····███·█·█·█·█
+
+    """
+  with_tool(() => {
+    expect run_command("--shafts 8", input: input) == CommandResult { stdout: page }
+  })
+}

@@ -342,3 +342,37 @@ test "the shafts that share a spread shaft's ends are tied alike" with scenarios
       == CommandResult { stdout: page }
   })
 }
+
+test "a cloth in which no end rises takes no shaft and no treadle" with scenarios {
+  input = """
+    threading: f - f
+    liftplan: - -
+    """
+  page = """
+    It fits, on 0 shafts.
+    Treadles used: 0 of 2. Picks that take two feet: 0 of 2.
+    The original uses 0 shafts, and your loom has 1.
+
+    Shaft  Heddles needed
+
+    Threading, from left to right
+    threading: f - f  # ends 1 to 3
+    An end marked - never rises. Leave it out of the heddles, and pass the shuttle over it.
+    An end marked f is a floating selvage, shown as | in the cloth.
+    Leave it out of the heddles, and weave it in by hand on every pick.
+
+    Tie-up: the shafts that each treadle raises
+
+    Treadling: the treadles to press
+    treadling: -  # pick 1
+    treadling: -  # pick 2
+
+    Cloth, with █ where the warp is on top and · where the weft is
+    1 |·|
+    2 |·|
+
+    """
+  with_tool(() => {
+    expect run_command("--shafts 1 --treadles 2", input: input) == CommandResult { stdout: page }
+  })
+}
