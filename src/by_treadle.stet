@@ -96,7 +96,7 @@ fn lift_of(row: [Bool]) -> Lift {
   lift
 }
 
-fn row_of(lift: Lift, shafts: Size) -> Row {
+fn row_of_lift(lift: Lift, shafts: Size) -> Row {
   proved require shafts <= most_shafts
   claim result.size == shafts and every shaft, rises in result { rises == has_bit(lift, shaft) }
 
@@ -416,7 +416,7 @@ fn Search.offer(self, start: Start, edit best: Answer?) {
   claim every rival: List<Lift> { not @is_sought(rival, start, best) }
 
   treadles = start.tied + List.filled(@task.treadles - start.tied.size, Lift(0))
-  rows = treadles.map(lift => row_of(lift, @task.shafts))
+  rows = treadles.map(lift => row_of_lift(lift, @task.shafts))
   @task.offer(rows, edit best)
   prove every rival: List<Lift> {
     if @is_sought(rival, start, best) { false }

@@ -48,7 +48,7 @@ test "the right selvage is drawn, wherever in a panel it falls" {
   expect read_picture(picture(cloth, ends, Set()), 1) == cloth
 }
 
-test "the table has a row for each shaft, even an empty one in a gap" {
+test "the table has a row for an empty shaft in a short gap" {
   expect heddles_needed(draft_of([4, 0, 1, 4, 2, 4, 1], [])) == """
     Shaft  Heddles needed
         1               2

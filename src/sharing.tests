@@ -18,7 +18,7 @@ fn fewest_by_trying(needs: [Int], heddles: [HeddleCount]) -> Int? {
 }
 
 // Checks that the duties give every load enough of the loom's heddles, and counts their shafts.
-fn shafts_taken(duties: [Duty], loads: [Size], heddles: [HeddleCount]) -> Int {
+fn checked_shaft_count(duties: [Duty], loads: [Size], heddles: [HeddleCount]) -> Int {
   for at, duty in duties {
     expect duty.heddles == heddles[at] and duty.source <= loads.size
   }
@@ -38,7 +38,8 @@ test "the search does as well as trying every way to share, on tight looms" (see
     average = heddles.sum() / count
     loads = List.filled_by(count, _ => Size(rng.between(average / 2 + 1, average * 5 / 4 + 1)))
 
-    found = share_unevenly(loads, heddles).map(duties => shafts_taken(duties, loads, heddles))
+    found =
+      share_unevenly(loads, heddles).map(duties => checked_shaft_count(duties, loads, heddles))
     expect found == fewest_by_trying(loads.map(load => Int(load)), heddles)
   }
 }
@@ -53,15 +54,17 @@ test "a hidden way to use every heddle of a 16-shaft loom is found" (seed: u64) 
 
   rng.shuffle(edit loads)
 
-  expect share_unevenly(loads, heddles).map(duties => shafts_taken(duties, loads, heddles)) == 16
+  expect share_unevenly(loads, heddles).map(duties => checked_shaft_count(duties, loads, heddles))
+    == 16
 }
 
 test "the search and the formula agree when all shafts are the same" (seed: u64) {
   var rng = random.new(seed)
   loads = List.filled_by(rng.between(0, 12), _ => Size(rng.between(1, 300)))
   heddles = List.filled(rng.between(1, 32), HeddleCount(100))
-  expect share_unevenly(loads, heddles).map(duties => shafts_taken(duties, loads, heddles))
-    == share_evenly(loads, heddles.size, 100).map(duties => shafts_taken(duties, loads, heddles))
+  expect share_unevenly(loads, heddles).map(duties => checked_shaft_count(duties, loads, heddles))
+    == share_evenly(loads, heddles.size, 100)
+      .map(duties => checked_shaft_count(duties, loads, heddles))
 }
 
 fn sources(loads: [Size], heddles: [HeddleCount]) -> List<Int>? {
@@ -99,5 +102,6 @@ test "four crowded shafts are spread over a 32-shaft loom without a long wait" {
   loads: List<Size> = [686, 379, 1187, 719]
 
   // The 30 largest shafts have one heddle to spare, but three of the loads are odd.
-  expect share_unevenly(loads, heddles).map(duties => shafts_taken(duties, loads, heddles)) == 31
+  expect share_unevenly(loads, heddles).map(duties => checked_shaft_count(duties, loads, heddles))
+    == 31
 }

@@ -34,7 +34,11 @@ fn fewest_by(methods: [Method], task: Task) -> Int? {
 type Width = Int where 3 <= it <= 9
 type Few = Int where 1 <= it <= 8
 
-test "the two searches do equally well" (seed: u64, shafts: Width, treadles: Few) {
+test "the search by shaft does as well as the one by shed" (
+  seed: u64,
+  shafts: Width,
+  treadles: Few,
+) {
   task = made_up_task(seed, shafts, treadles)
   expect fewest_by([:by_shaft], task) == fewest_by([:by_shed], task)
 }
@@ -42,7 +46,11 @@ test "the two searches do equally well" (seed: u64, shafts: Width, treadles: Few
 type Narrow = Int where 1 <= it <= by_treadle.most_shafts
 type Several = Int where 1 <= it <= 9
 
-test "the search by treadle does as well" (seed: u64, shafts: Narrow, treadles: Several) {
+test "the search by treadle does as well as the one by shaft" (
+  seed: u64,
+  shafts: Narrow,
+  treadles: Several,
+) {
   task = made_up_task(seed, shafts, treadles)
   expect fewest_by([:by_treadle], task) == fewest_by([:by_shaft], task)
 }

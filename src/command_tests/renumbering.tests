@@ -67,7 +67,7 @@ test "a draft that saves a shaft is renumbered" with scenarios {
   })
 }
 
-test "a draft that's spread is renumbered" with scenarios {
+test "a draft that has to be spread onto more shafts than she used is renumbered" with scenarios {
   input = """
     threading: 3 2 3 1 3 2
     liftplan: 3 1+2 2+3
