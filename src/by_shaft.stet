@@ -37,7 +37,7 @@ fn Group.smaller_part(self, raising: Bits) -> Int {
   min(@sheds.intersection(raising).size(), @sheds.difference(raising).size())
 }
 
-type Search {
+type ShaftSearch {
   task: Task,
   pairs: List<Pair>,
   picks: Int,           // in all the sheds
@@ -58,7 +58,7 @@ pub fn search(task: Task, edit effort: Effort, edit best: Answer?) {
 
   pairs = pairs_of(task.treadles)
   raising = List.filled_by(task.shafts, shaft => Bits.of(task.sheds.map(shed => shed.row[shaft])))
-  state = Search { task, pairs, picks: task.sheds.sum(shed => shed.picks), raising }
+  state = ShaftSearch { task, pairs, picks: task.sheds.sum(shed => shed.picks), raising }
   everything = Group { sheds: Bits.below(task.sheds.size), pairs: Bits.below(pairs.size) }
   prove every ties: Ties { state.are_groups([everything], ties) } by {
     one_group_holds_all(state, everything, ties)
@@ -95,7 +95,7 @@ fn low_bits(count: Size) -> u64 {
   if count == 64 { u64.max_value() } else { (u64(1) << count) - 1 }
 }
 
-fn Search.all_choices(self) -> List<Choice> {
+fn ShaftSearch.all_choices(self) -> List<Choice> {
   claim never panics
   claim every ties: Ties {
     every shaft in 0..@task.shafts {
@@ -141,7 +141,7 @@ fn Search.all_choices(self) -> List<Choice> {
 
 // Tries every way to tie the shafts that are left. Each has a list of the choices that haven't been
 // ruled out.
-fn Search.explore(
+fn ShaftSearch.explore(
   self,
   groups: [Group],
   choices: [List<Choice>],
@@ -204,7 +204,7 @@ fn Search.explore(
 }
 
 // Keeps each shaft's promising choices, or returns none if a shaft that's left has none.
-fn Search.narrow(
+fn ShaftSearch.narrow(
   self,
   groups: [Group],
   choices: [List<Choice>],
@@ -241,7 +241,7 @@ fn Search.narrow(
   narrowed
 }
 
-fn Search.promising(
+fn ShaftSearch.promising(
   self,
   groups: [Group],
   shaft: Size,
@@ -264,7 +264,7 @@ fn Search.promising(
 }
 
 // The likeliest to give a good answer come first, so that it rules out more of the others.
-fn Search.choices_to_try(
+fn ShaftSearch.choices_to_try(
   self,
   groups: [Group],
   shaft: Size,
@@ -292,7 +292,7 @@ fn Search.choices_to_try(
   ranked.map(each => each.1)
 }
 
-fn Search.split(self, groups: [Group], shaft: Size, choice: Choice) -> List<Group> {
+fn ShaftSearch.split(self, groups: [Group], shaft: Size, choice: Choice) -> List<Group> {
   proved require shaft < @task.shafts, @has_only_sheds(groups)
   claim never panics
   claim @has_only_sheds(result)
@@ -326,7 +326,13 @@ fn Search.split(self, groups: [Group], shaft: Size, choice: Choice) -> List<Grou
   parts
 }
 
-fn Search.is_promising(self, groups: [Group], shaft: Size, choice: Choice, best: Answer?) -> Bool {
+fn ShaftSearch.is_promising(
+  self,
+  groups: [Group],
+  shaft: Size,
+  choice: Choice,
+  best: Answer?,
+) -> Bool {
   proved require shaft < @task.shafts, @has_only_sheds(groups)
   claim never panics
   claim every ties: Ties {
@@ -358,7 +364,7 @@ fn Search.is_promising(self, groups: [Group], shaft: Size, choice: Choice, best:
 }
 
 // If the shaft is tied that way, at least this many picks take two feet.
-fn Search.fewest_two_footed(self, groups: [Group], shaft: Size, choice: Choice) -> i128 {
+fn ShaftSearch.fewest_two_footed(self, groups: [Group], shaft: Size, choice: Choice) -> i128 {
   proved require shaft < @task.shafts, @has_only_sheds(groups)
   claim never panics
   claim every ties: Ties {
@@ -394,7 +400,7 @@ fn Search.fewest_two_footed(self, groups: [Group], shaft: Size, choice: Choice) 
 
 // Counts the group's picks that could take one foot. At best, its single treadles go to the sheds
 // that have the most.
-inline fn Search.most_alone(self, group: Group) -> Int {
+inline fn ShaftSearch.most_alone(self, group: Group) -> Int {
   proved require is_below(group.sheds, @task.sheds.size)
   claim never panics
   claim 0 <= result <= most_treadles << 56
@@ -427,7 +433,7 @@ inline fn Search.most_alone(self, group: Group) -> Int {
 }
 
 // Has a bit for each treadle that's tied just as the next one is, so far.
-fn Search.twins(self, chosen: [Choice?]) -> u64 {
+fn ShaftSearch.twins(self, chosen: [Choice?]) -> u64 {
   claim never panics
   claim are_twins(result, chosen, @task.treadles)
 
@@ -454,7 +460,7 @@ fn is_tidy(choice: Choice, twins: u64) -> Bool {
 
 // A shaft finds a dead end soonest if it has few choices, and splits many sheds off from their
 // groups. One that's tied already has no choices.
-fn Search.hardest_shaft(self, groups: [Group], choices: [List<Choice>], twins: u64) -> Size? {
+fn ShaftSearch.hardest_shaft(self, groups: [Group], choices: [List<Choice>], twins: u64) -> Size? {
   proved require choices.size == @task.shafts
   claim never panics except [prelude.Slice.sum]
   claim if result is some(shaft) { shaft < choices.size and not choices[shaft].is_empty() }
@@ -472,7 +478,7 @@ fn Search.hardest_shaft(self, groups: [Group], choices: [List<Choice>], twins: u
   if choices[shaft].is_empty() { none } else { shaft }
 }
 
-fn Search.tie_up(self, chosen: [Choice?]) -> TieUp {
+fn ShaftSearch.tie_up(self, chosen: [Choice?]) -> TieUp {
   proved require chosen.size == @task.shafts, every each in chosen { each is not none }
   claim never panics
   claim result.size == @task.treadles and is_wide(result, @task.shafts)

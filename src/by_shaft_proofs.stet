@@ -41,28 +41,33 @@ spec fn is_begun(choice: Choice, pairs: [Pair], ties: Ties, shaft: Int, top: Int
 }
 
 // The choice is how the tie-up ties the shaft.
-spec fn Search.is_choice(self, choice: Choice, ties: Ties, shaft: Int) -> Bool {
+spec fn ShaftSearch.is_choice(self, choice: Choice, ties: Ties, shaft: Int) -> Bool {
   (every at in 0..@task.treadles { has_bit(choice.treadles, at) == ties.has(at, shaft) })
     and every at, pair in @pairs {
       choice.pairs.holds(at) == (ties.has(pair.first, shaft) or ties.has(pair.second, shaft))
     }
 }
 
-spec fn Search.agrees(self, ties: Ties, chosen: [Choice?]) -> Bool {
+spec fn ShaftSearch.agrees(self, ties: Ties, chosen: [Choice?]) -> Bool {
   every shaft, each in chosen {
     if each is some(choice) { @is_choice(choice, ties, shaft) }
   }
 }
 
 // Each shaft that's left still has the tie-up's way among its choices.
-spec fn Search.has_choices(self, ties: Ties, choices: [List<Choice>], chosen: [Choice?]) -> Bool {
+spec fn ShaftSearch.has_choices(
+  self,
+  ties: Ties,
+  choices: [List<Choice>],
+  chosen: [Choice?],
+) -> Bool {
   choices.size <= chosen.size and every shaft, listed in choices {
     chosen[shaft] is not none or any choice in listed { @is_choice(choice, ties, shaft) }
   }
 }
 
 // The tie-up only makes the group's sheds with the group's pairs.
-spec fn Search.holds(self, group: Group, ties: Ties) -> Bool {
+spec fn ShaftSearch.holds(self, group: Group, ties: Ties) -> Bool {
   every shed, each in @task.sheds {
     every at, pair in @pairs {
       if group.sheds.holds(shed) and ties.make(pair.first, pair.second, each.row) {
@@ -73,28 +78,28 @@ spec fn Search.holds(self, group: Group, ties: Ties) -> Bool {
 }
 
 // Counts the picks of these sheds that take one foot.
-spec fn Search.alone_in(self, sheds: Bits, ties: Ties) -> Int {
+spec fn ShaftSearch.alone_in(self, sheds: Bits, ties: Ties) -> Int {
   claim result >= 0
 
   sheds.members().sum(shed => @task.picks_of(shed) - @task.cost_of(ties, shed))
 }
 
-spec fn Search.alone_in_all(self, groups: [Group], ties: Ties) -> Int {
+spec fn ShaftSearch.alone_in_all(self, groups: [Group], ties: Ties) -> Int {
   groups.sum(group => @alone_in(group.sheds, ties))
 }
 
 // Each group holds, and they leave out no pick that takes one foot.
-spec fn Search.are_groups(self, groups: [Group], ties: Ties) -> Bool {
+spec fn ShaftSearch.are_groups(self, groups: [Group], ties: Ties) -> Bool {
   (every group in groups { @holds(group, ties) })
     and @picks - ties.cost(@task.sheds) <= @alone_in_all(groups, ties)
 }
 
-spec fn Search.has_only_sheds(self, groups: [Group]) -> Bool {
+spec fn ShaftSearch.has_only_sheds(self, groups: [Group]) -> Bool {
   every group in groups { is_below(group.sheds, @task.sheds.size) }
 }
 
 // The groups and the choices are right for any better tie-up that agrees with what's been chosen.
-spec fn Search.is_up_to_date(
+spec fn ShaftSearch.is_up_to_date(
   self,
   groups: [Group],
   choices: [List<Choice>],
@@ -111,7 +116,7 @@ spec fn Search.is_up_to_date(
     }
 }
 
-proof fn one_group_holds_all(state: Search, group: Group, ties: Ties) {
+proof fn one_group_holds_all(state: ShaftSearch, group: Group, ties: Ties) {
   require every at in 0..capacity { group.sheds.holds(at) == (at < state.task.sheds.size) }
   require every at in 0..capacity { group.pairs.holds(at) == (at < state.pairs.size) }
   claim state.are_groups([group], ties)
@@ -126,7 +131,7 @@ proof fn one_group_holds_all(state: Search, group: Group, ties: Ties) {
     == sheds.sum(at => state.task.picks_of(at) - state.task.cost_of(ties, at))
 }
 
-proof fn alone_by_bits(state: Search, sheds: Bits, ties: Ties) {
+proof fn alone_by_bits(state: ShaftSearch, sheds: Bits, ties: Ties) {
   claim state.alone_in(sheds, ties) == range_list(0, capacity).sum(at => if sheds.holds(at) {
     state.task.picks_of(at) - state.task.cost_of(ties, at)
   } else {
@@ -136,13 +141,13 @@ proof fn alone_by_bits(state: Search, sheds: Bits, ties: Ties) {
   bits.members_are_in_range(sheds)
 }
 
-spec fn Search.is_split(self, group: Group, up: Group, down: Group, ties: Ties) -> Bool {
+spec fn ShaftSearch.is_split(self, group: Group, up: Group, down: Group, ties: Ties) -> Bool {
   @holds(up, ties)
     and @holds(down, ties)
     and @alone_in(up.sheds, ties) + @alone_in(down.sheds, ties) == @alone_in(group.sheds, ties)
 }
 
-proof fn parts_hold(state: Search, group: Group, shaft: Size, choice: Choice, ties: Ties) {
+proof fn parts_hold(state: ShaftSearch, group: Group, shaft: Size, choice: Choice, ties: Ties) {
   require shaft < state.task.shafts, state.holds(group, ties), state.is_choice(choice, ties, shaft)
 
   spec up = group.up(state.raising[shaft], choice)
@@ -164,11 +169,11 @@ spec fn index_of(pairs: [Pair], first: Int, second: Int) -> Int {
 }
 
 // Returns the index of the pair that makes the shed.
-spec fn Search.place_of(self, shed: Int, ties: Ties) -> Int {
+spec fn ShaftSearch.place_of(self, shed: Int, ties: Ties) -> Int {
   index_of(@pairs, @task.pair_of(ties, shed).0, @task.pair_of(ties, shed).1)
 }
 
-proof fn sheds_take_a_pair_each(state: Search, group: Group, ties: Ties) {
+proof fn sheds_take_a_pair_each(state: ShaftSearch, group: Group, ties: Ties) {
   require state.task.is_met_by(ties),
     state.holds(group, ties),
     is_below(group.sheds, state.task.sheds.size)
@@ -188,7 +193,7 @@ proof fn sheds_take_a_pair_each(state: Search, group: Group, ties: Ties) {
   pigeonhole(group.sheds.members(), shed => state.place_of(shed, ties), group.pairs.members())
 }
 
-proof fn singles_run_out(state: Search, group: Group, singles: u64, ties: Ties) {
+proof fn singles_run_out(state: ShaftSearch, group: Group, singles: u64, ties: Ties) {
   require state.task.is_met_by(ties),
     state.holds(group, ties),
     is_below(group.sheds, state.task.sheds.size)
@@ -244,7 +249,7 @@ spec fn is_tidy_at(ties: Ties, shaft: Int, twins: u64) -> Bool {
 }
 
 proof fn tidy_ties_give_tidy_choice(
-  state: Search,
+  state: ShaftSearch,
   choice: Choice,
   twins: u64,
   ties: Ties,
@@ -276,7 +281,7 @@ proof fn tidying_lowers_lateness(ties: Ties, shaft: Int, at: Int, top: Int) {
 
 // Twins can trade places until the shaft's ties are tidy.
 proof fn twins_are_alike(
-  state: Search,
+  state: ShaftSearch,
   chosen: [Choice?],
   shaft: Int,
   twins: u64,

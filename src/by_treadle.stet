@@ -45,7 +45,7 @@ data Start {
 }
 
 // The last two have a set of sheds for each Lift.
-type Search {
+type TreadleSearch {
   task: Task,
   lifts: List<Lift>,    // for each shed
   exactly: List<Bits>,  // the shed that raises just those shafts
@@ -63,7 +63,7 @@ pub fn search(task: Task, edit effort: Effort, edit best: Answer?) {
   claim task.bears_out(best) and (effort.left is none) == (old effort.left is none)
   claim effort.is_spent() or task.is_settled_by(best)
 
-  state = Search(task)
+  state = TreadleSearch(task)
   state.explore(state.first_start(), edit effort, edit best)
   prove every ties: Ties {
     if not effort.is_spent() { task.rules_out(best, ties) }
@@ -72,7 +72,7 @@ pub fn search(task: Task, edit effort: Effort, edit best: Answer?) {
   }
 }
 
-fn Search.new(task: Task) -> Search {
+fn TreadleSearch.new(task: Task) -> TreadleSearch {
   proved require task.shafts <= most_shafts, task.treadles < capacity, task.sheds.size <= capacity
   claim never panics
   claim identical(result.task, task)
@@ -80,7 +80,7 @@ fn Search.new(task: Task) -> Search {
   lifts = task.sheds.map(shed => lift_of(shed.row))
   exactly = List.filled_by(256, at => Bits.of(lifts.map(lift => lift == at)))
   around = List.filled_by(256, at => Bits.of(lifts.map(lift => joined(Lift(at), lift) == lift)))
-  Search { task, lifts, exactly, around }
+  TreadleSearch { task, lifts, exactly, around }
 }
 
 fn lift_of(row: [Bool]) -> Lift {
@@ -104,7 +104,7 @@ fn row_of_lift(lift: Lift, shafts: Size) -> Row {
 }
 
 // The sheds themselves come first, from the one with the most picks down.
-fn Search.first_start(self) -> Start {
+fn TreadleSearch.first_start(self) -> Start {
   claim never panics except [prelude.Slice.sum]
   claim @is_sound(result)
   claim every rival: List<Lift> {
@@ -140,7 +140,7 @@ fn Search.first_start(self) -> Start {
 }
 
 // Tries every way to finish the tie-up: first those that have some candidate, and then the rest.
-fn Search.explore(self, take start: Start, edit effort: Effort, edit best: Answer?) {
+fn TreadleSearch.explore(self, take start: Start, edit effort: Effort, edit best: Answer?) {
   proved require @is_sound(start), @task.bears_out(best)
   claim terminates
   claim never panics except ["deep recursion", prelude.Slice.sum]
@@ -173,7 +173,7 @@ fn Search.explore(self, take start: Start, edit effort: Effort, edit best: Answe
 }
 
 // Takes a candidate out of the start, and returns the start in which it's tied.
-fn Search.split_off(self, edit start: Start, at: Size) -> Start {
+fn TreadleSearch.split_off(self, edit start: Start, at: Size) -> Start {
   proved require @is_sound(start), at < start.open.size, start.tied.size < @task.treadles
   claim never panics
   claim @is_sound(start)
@@ -205,7 +205,7 @@ fn Search.split_off(self, edit start: Start, at: Size) -> Start {
   next
 }
 
-fn Search.drop_narrow(self, edit start: Start) {
+fn TreadleSearch.drop_narrow(self, edit start: Start) {
   proved require @is_sound(start)
   claim never panics
   claim @is_sound(start) and start.tied == (old start).tied
@@ -236,7 +236,7 @@ fn Search.drop_narrow(self, edit start: Start) {
 }
 
 // A treadle that's never pressed alone may as well have any shaft that all of its sheds raise.
-fn Search.is_too_narrow(self, lift: Lift, start: Start) -> Bool {
+fn TreadleSearch.is_too_narrow(self, lift: Lift, start: Start) -> Bool {
   proved require @is_sound(start), not start.tied.has(lift)
   claim never panics
   claim every rival: List<Lift> {
@@ -265,7 +265,7 @@ fn Search.is_too_narrow(self, lift: Lift, start: Start) -> Bool {
 // To beat the best answer, enough of the treadles that are left have to be sheds themselves. Those
 // and the others still have to make every shed that's left. Returns how many halves of a shed they
 // could have to spare.
-fn Search.slack(self, start: Start, best: Answer?) -> i128 {
+fn TreadleSearch.slack(self, start: Start, best: Answer?) -> i128 {
   proved require @is_sound(start)
   claim never panics
   claim every rival: List<Lift> {
@@ -324,7 +324,7 @@ fn Search.slack(self, start: Start, best: Answer?) -> i128 {
 
 // Counts the most that a candidate could do, in halves of a shed, as one of `room` new treadles. It
 // can make one shed with each of the others, and gets half of the credit for it.
-fn Search.halves(self, candidate: Candidate, unmade: Bits, room: Size) -> Size {
+fn TreadleSearch.halves(self, candidate: Candidate, unmade: Bits, room: Size) -> Size {
   claim never panics
 
   shared = @around[candidate.lift].intersection(unmade).difference(candidate.makes)
@@ -333,7 +333,7 @@ fn Search.halves(self, candidate: Candidate, unmade: Bits, room: Size) -> Size {
 
 // Chooses a candidate that helps to make the hardest shed, or returns none if there isn't one. Near
 // a dead end, it's quicker to rule out the candidate that could do the most.
-fn Search.next_candidate(self, start: Start, slack: i128) -> Size? {
+fn TreadleSearch.next_candidate(self, start: Start, slack: i128) -> Size? {
   proved require @is_sound(start), not start.open.is_empty()
   claim never panics
   claim if result is some(at) { at < start.open.size }
@@ -379,7 +379,7 @@ fn Search.next_candidate(self, start: Start, slack: i128) -> Size? {
 }
 
 // The shed that has the fewest ways to be made finds a dead end soonest.
-fn Search.hardest_shed(self, start: Start) -> Size? {
+fn TreadleSearch.hardest_shed(self, start: Start) -> Size? {
   claim never panics
   claim if result is some(shed) { shed < @lifts.size and start.unmade.holds(shed) }
 
@@ -408,7 +408,7 @@ fn Search.hardest_shed(self, start: Start) -> Size? {
 }
 
 // Offers a tie-up that no candidate can be added to. Any treadles that are left over raise nothing.
-fn Search.offer(self, start: Start, edit best: Answer?) {
+fn TreadleSearch.offer(self, start: Start, edit best: Answer?) {
   proved require @is_sound(start), @task.bears_out(best)
   proved require start.tied.size == @task.treadles or start.open.is_empty()
   claim never panics except [prelude.Slice.sum]

@@ -28,7 +28,7 @@ spec fn can_make(treadles: [Lift], lift: Lift) -> Bool {
 }
 
 // Counts the picks that take two feet.
-spec fn Search.cost(self, rival: [Lift]) -> Int {
+spec fn TreadleSearch.cost(self, rival: [Lift]) -> Int {
   range_list(0, @lifts.size).sum(shed => if 0 <= shed < @lifts.size and rival.has(@lifts[shed]) {
     0
   } else {
@@ -41,7 +41,7 @@ spec fn is_better(two_footed: Int, best: Answer?) -> Bool {
   two_footed < known.two_footed
 }
 
-spec fn Search.beats(self, rival: [Lift], best: Answer?) -> Bool {
+spec fn TreadleSearch.beats(self, rival: [Lift], best: Answer?) -> Bool {
   rival.size == @task.treadles
     and (every lift in @lifts { can_make(rival, lift) })
     and is_better(@cost(rival), best)
@@ -49,7 +49,7 @@ spec fn Search.beats(self, rival: [Lift], best: Answer?) -> Bool {
 
 // The treadle is never pressed alone, and any shed that needs it would be just the same if it were
 // wider.
-spec fn Search.can_widen(self, rival: [Lift], narrow: Lift, wider: Lift) -> Bool {
+spec fn TreadleSearch.can_widen(self, rival: [Lift], narrow: Lift, wider: Lift) -> Bool {
   rival.has(narrow)
     and not @lifts.has(narrow)
     and narrow != wider
@@ -63,14 +63,14 @@ spec fn Search.can_widen(self, rival: [Lift], narrow: Lift, wider: Lift) -> Bool
     }
 }
 
-spec fn Search.is_widest(self, rival: [Lift]) -> Bool {
+spec fn TreadleSearch.is_widest(self, rival: [Lift]) -> Bool {
   every narrow: Lift {
     every wider: Lift { not @can_widen(rival, narrow, wider) }
   }
 }
 
 // What's been worked out from the treadles that are tied is right.
-spec fn Search.is_sound(self, start: Start) -> Bool {
+spec fn TreadleSearch.is_sound(self, start: Start) -> Bool {
   start.tied.size <= @task.treadles
     and start.two_footed >= -(start.tied.size << 56)
     and (every shed in 0..capacity {
@@ -82,7 +82,7 @@ spec fn Search.is_sound(self, start: Start) -> Bool {
     }
 }
 
-spec fn Search.has_its_sheds(self, candidate: Candidate, tied: [Lift]) -> Bool {
+spec fn TreadleSearch.has_its_sheds(self, candidate: Candidate, tied: [Lift]) -> Bool {
   every shed, lift in @lifts {
     candidate.makes.holds(shed)
       == (lift == candidate.lift or any other in tied { joined(candidate.lift, other) == lift })
@@ -94,7 +94,7 @@ spec fn picks_taken(rival: [Lift], open: [Candidate]) -> Int {
 }
 
 // The rival has the treadles that are tied, and its others are among the candidates.
-spec fn Search.follows(self, rival: [Lift], start: Start) -> Bool {
+spec fn TreadleSearch.follows(self, rival: [Lift], start: Start) -> Bool {
   (every lift in start.tied { rival.has(lift) })
     and (every lift in rival {
       start.tied.has(lift) or any each in start.open { each.lift == lift }
@@ -104,11 +104,11 @@ spec fn Search.follows(self, rival: [Lift], start: Start) -> Bool {
 }
 
 // The search has to find this rival, or one as good, from this start.
-spec fn Search.is_sought(self, rival: [Lift], start: Start, best: Answer?) -> Bool {
+spec fn TreadleSearch.is_sought(self, rival: [Lift], start: Start, best: Answer?) -> Bool {
   @beats(rival, best) and @is_widest(rival) and @follows(rival, start)
 }
 
-proof fn all_follow_at_first(state: Search, rival: [Lift], start: Start) {
+proof fn all_follow_at_first(state: TreadleSearch, rival: [Lift], start: Start) {
   require rival.size == state.task.treadles,
     start.tied.size == 0,
     state.lifts.size <= start.open.size
@@ -132,7 +132,7 @@ proof fn all_follow_at_first(state: Search, rival: [Lift], start: Start) {
 
 // A rival either lacks a candidate, or has it.
 proof fn rival_follows_one(
-  state: Search,
+  state: TreadleSearch,
   rival: [Lift],
   start: Start,
   at: Size,
@@ -161,7 +161,7 @@ proof fn rival_follows_one(
     == lacking.open.count(each => rival.has(each.lift))
 }
 
-proof fn others_can_go(state: Search, rival: [Lift], before: Start, after: Start) {
+proof fn others_can_go(state: TreadleSearch, rival: [Lift], before: Start, after: Start) {
   require state.follows(rival, before),
     after.tied == before.tied,
     after.two_footed == before.two_footed
@@ -192,7 +192,13 @@ proof fn wider_makes_it_too(narrow: Lift, wider: Lift, other: Lift, lift: Lift) 
   }
 }
 
-proof fn narrow_can_widen(state: Search, rival: [Lift], start: Start, narrow: Lift, wider: Lift) {
+proof fn narrow_can_widen(
+  state: TreadleSearch,
+  rival: [Lift],
+  start: Start,
+  narrow: Lift,
+  wider: Lift,
+) {
   require state.beats(rival, none), state.follows(rival, start)
   require rival.has(narrow), not start.tied.has(narrow), not state.lifts.has(narrow)
   require narrow != wider, joined(narrow, wider) == wider
@@ -206,7 +212,7 @@ proof fn narrow_can_widen(state: Search, rival: [Lift], start: Start, narrow: Li
 }
 
 // Any rival can be widened, a treadle at a time, until it's as wide as it can be.
-proof fn widest_will_do(state: Search, rival: List<Lift>, best: Answer?) {
+proof fn widest_will_do(state: TreadleSearch, rival: List<Lift>, best: Answer?) {
   require every other: List<Lift> { not (state.is_widest(other) and state.beats(other, best)) }
   claim not state.beats(rival, best)
   decreases rival.sum(lift => 255 - Int(lift))
@@ -227,7 +233,7 @@ spec fn widened(rival: [Lift], narrow: Lift, wider: Lift) -> [Lift] {
 }
 
 proof fn widening_is_as_good(
-  state: Search,
+  state: TreadleSearch,
   rival: [Lift],
   narrow: Lift,
   wider: Lift,
@@ -253,7 +259,7 @@ proof fn widening_is_as_good(
 }
 
 // The rival is this tie-up.
-spec fn Search.stands_for(self, rival: [Lift], ties: Ties) -> Bool {
+spec fn TreadleSearch.stands_for(self, rival: [Lift], ties: Ties) -> Bool {
   rival.size == ties.rows.size and every treadle, lift in rival {
     every shaft in 0..most_shafts {
       has_bit(lift, shaft) == (shaft < @task.shafts and ties.has(treadle, shaft))
@@ -272,7 +278,7 @@ spec fn lift_below(ties: Ties, treadle: Int, top: Int) -> Lift {
   if ties.has(treadle, top - 1) { with_shaft(lower, top - 1) } else { lower }
 }
 
-spec fn Search.rival_of(self, ties: Ties) -> [Lift] {
+spec fn TreadleSearch.rival_of(self, ties: Ties) -> [Lift] {
   claim @stands_for(result, ties)
 
   range_list(0, ties.rows.size).map(treadle => lift_below(ties, treadle, @task.shafts))
@@ -284,7 +290,7 @@ proof fn joined_by_shaft(one: Lift, other: Lift, lift: Lift) {
   }
 }
 
-proof fn rival_does_as_well(state: Search, rival: [Lift], ties: Ties) {
+proof fn rival_does_as_well(state: TreadleSearch, rival: [Lift], ties: Ties) {
   require state.stands_for(rival, ties)
   claim every shed, lift in state.lifts {
     can_make(rival, lift) == ties.can_make(state.task.sheds[shed].row)
@@ -307,7 +313,7 @@ proof fn rival_does_as_well(state: Search, rival: [Lift], ties: Ties) {
 
 // The tie-up has all of the rival's treadles, less any shafts that the draft doesn't have.
 proof fn more_treadles_do_as_well(
-  state: Search,
+  state: TreadleSearch,
   rival: [Lift],
   treadles: [Lift],
   ties: Ties,
@@ -343,7 +349,7 @@ proof fn more_treadles_do_as_well(
   rival_does_as_well(state, ours, ties)
 }
 
-proof fn no_rival_is_left(state: Search, best: Answer?, ties: Ties) {
+proof fn no_rival_is_left(state: TreadleSearch, best: Answer?, ties: Ties) {
   require every other: List<Lift> { not (state.is_widest(other) and state.beats(other, best)) }
   claim state.task.rules_out(best, ties)
 
@@ -354,13 +360,19 @@ proof fn no_rival_is_left(state: Search, best: Answer?, ties: Ties) {
 }
 
 // How many halves of a shed are a candidate's, if the rival has it.
-spec fn Search.credit(self, rival: [Lift], open: [Candidate], each: Candidate, shed: Int) -> Int {
+spec fn TreadleSearch.credit(
+  self,
+  rival: [Lift],
+  open: [Candidate],
+  each: Candidate,
+  shed: Int,
+) -> Int {
   if not rival.has(each.lift) { return 0 }
   if each.makes.holds(shed) { 2 } else { Int(@is_shared(rival, open, each, shed)) }
 }
 
 // The candidate makes the shed with another that the rival has.
-spec fn Search.is_shared(
+spec fn TreadleSearch.is_shared(
   self,
   rival: [Lift],
   open: [Candidate],
@@ -374,7 +386,7 @@ spec fn Search.is_shared(
   }
 }
 
-proof fn shed_has_two_halves(state: Search, rival: [Lift], start: Start, shed: Int) {
+proof fn shed_has_two_halves(state: TreadleSearch, rival: [Lift], start: Start, shed: Int) {
   require state.is_sound(start), state.follows(rival, start)
   require 0 <= shed < state.lifts.size, start.unmade.holds(shed), can_make(rival, state.lifts[shed])
 
@@ -395,14 +407,14 @@ proof fn shed_has_two_halves(state: Search, rival: [Lift], start: Start, shed: I
   joining_is_a_union()
 }
 
-proof fn lifts_differ(state: Search) {
+proof fn lifts_differ(state: TreadleSearch) {
   claim every b in 0..state.lifts.size {
     every a in 0..b { state.lifts[a] != state.lifts[b] }
   }
 }
 
 proof fn credit_is_limited(
-  state: Search,
+  state: TreadleSearch,
   rival: [Lift],
   start: Start,
   each: Candidate,
@@ -437,7 +449,7 @@ proof fn credit_is_limited(
   )
 }
 
-proof fn halves_are_enough(state: Search, rival: [Lift], start: Start, room: Size) {
+proof fn halves_are_enough(state: TreadleSearch, rival: [Lift], start: Start, room: Size) {
   require state.is_sound(start),
     state.follows(rival, start),
     room == state.task.treadles - start.tied.size
@@ -476,7 +488,7 @@ spec fn taken(rival: [Lift], open: [Candidate], is_shed: Bool) -> Int {
   open.count(each => rival.has(each.lift) and (each.picks > 0) == is_shed)
 }
 
-spec fn Search.halves_taken(
+spec fn TreadleSearch.halves_taken(
   self,
   rival: [Lift],
   open: [Candidate],
@@ -491,7 +503,7 @@ spec fn Search.halves_taken(
   })
 }
 
-proof fn rival_is_within_reach(state: Search, rival: [Lift], start: Start, room: Size) {
+proof fn rival_is_within_reach(state: TreadleSearch, rival: [Lift], start: Start, room: Size) {
   require state.is_sound(start),
     state.follows(rival, start),
     room == state.task.treadles - start.tied.size

@@ -31,12 +31,12 @@ pub fn find_duties(loads: [Load], sizes: [HeddleCount]) -> List<Duty>? {
   claim if result is some(duties) { is_solution(duties, loads, sizes) }
   claim if result is none { not can_place(loads, sizes) }
 
-  var search = Search { loads: copy loads, dead_ends: Set() }
+  var search = HeddleSearch { loads: copy loads, dead_ends: Set() }
   var free = copy sizes
   search.place_from(0, edit free)
 }
 
-type Search {
+type HeddleSearch {
   loads: List<Load>,
 
   // For each search that has failed, the load that it began at and the sizes that were free.
@@ -48,7 +48,7 @@ type Search {
 
 // Gives shafts to this load and all the later ones, and returns a duty for each free shaft. It
 // takes shafts out of `free` as it tries them, and always puts them back.
-fn Search.place_from(edit self, load: Size, edit free: List<HeddleCount>) -> List<Duty>? {
+fn HeddleSearch.place_from(edit self, load: Size, edit free: List<HeddleCount>) -> List<Duty>? {
   require load <= @loads.size
   proved require is_descending(free)
   claim @loads == old @loads and free == old free
@@ -70,7 +70,7 @@ fn Search.place_from(edit self, load: Size, edit free: List<HeddleCount>) -> Lis
 
 // Finds `need` more heddles for a load, and then places the later loads. A load takes its shafts
 // in order, so this only looks at those from `first` on.
-fn Search.cover(
+fn HeddleSearch.cover(
   edit self,
   load: Size,
   need: Int,
