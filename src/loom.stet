@@ -1,9 +1,11 @@
 // Decides whether a draft fits a weaver's loom, and how.
 import ./draft { Count, Draft, Shaft, needs_more_than, no_shaft, same_cloth, shafts_taken }
 import ./reduction
-import ./sharing
-import ./shortage { duties_of }
-import ./spreading { HeddleCount, shafts_on_duty }
+import ./heddles/sharing
+import ./heddles/fewest_shafts_proofs {
+  counting_is_enough, duties_of, idle_shaft_is_saved, threading_is_a_sharing,
+}
+import ./heddles/spreading { HeddleCount, shafts_on_duty }
 import ./treadles { Treadles }
 import ./treadling as tied { Treadling, can_give, two_footed }
 
@@ -289,7 +291,7 @@ fn Loom.as_threaded(self, original: Draft, fewest: Size) -> Draft? {
   prove every shaft: Shaft {
     if original.threading.has(shaft) { original.raises(shaft) }
   } by {
-    if not original.raises(shaft) { shortage.idle_shaft_is_saved(original, shaft, @shafts) }
+    if not original.raises(shaft) { idle_shaft_is_saved(original, shaft, @shafts) }
   }
 
   original.without_empty_lifts()
@@ -298,7 +300,7 @@ fn Loom.as_threaded(self, original: Draft, fewest: Size) -> Draft? {
 // Fits the draft to the loom's shafts and heddles, and leaves its treadles out of it.
 pub fn Loom.thread(self, original: Draft) -> Fitting {
   claim terminates
-  claim never panics except ["deep recursion", prelude.Slice.sum, search.running_totals]
+  claim never panics except ["deep recursion", prelude.Slice.sum, uneven_search.running_totals]
   claim @is_best_threading(original, result)
 
   reduced = reduction.reduce(original)
@@ -326,7 +328,7 @@ pub fn Loom.thread(self, original: Draft) -> Fitting {
           loads.sum(load => load.ceil_div(heddles)) <= shafts_taken(other.threading, @shafts)
         }
       } by {
-        shortage.counting_is_enough(other.threading, reduced.threading, loads, @shafts, heddles)
+        counting_is_enough(other.threading, reduced.threading, loads, @shafts, heddles)
       }
 
       sharing.share_evenly(loads, @shafts, heddles)
@@ -339,7 +341,7 @@ pub fn Loom.thread(self, original: Draft) -> Fitting {
               <= shafts_taken(other.threading, @shafts)
         }
       } by {
-        shortage.threading_is_a_sharing(other.threading, reduced.threading, loads, counts)
+        threading_is_a_sharing(other.threading, reduced.threading, loads, counts)
       }
 
       sharing.share_unevenly(loads, counts)

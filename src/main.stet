@@ -10,7 +10,7 @@ import ./guild { Drawdown, Guild }
 import ./loom { Heddles, Loom }
 import ./notation
 import ./printout
-import ./spreading { HeddleCount }
+import ./heddles/spreading { HeddleCount }
 import ./treadles { Feet, Treadles }
 
 // Rethreads a weaving draft onto the fewest shafts that give the same cloth.

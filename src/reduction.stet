@@ -7,7 +7,7 @@ import ./draft {
   Draft, Place, Shaft, distinct_shafts_are_taken, needs_more_than, no_shaft, same_cloth,
   shafts_taken,
 }
-import ./shortage { refines }
+import ./heddles/fewest_shafts_proofs { refines }
 
 // The ends, grouped by what they've done in the picks so far. Those that haven't risen yet are in
 // the group `no_shaft`. The other groups are numbered from 1, in the order of their first ends.

@@ -2,11 +2,11 @@
 // the number of ends on one of the draft's shafts, none of which is empty.
 //
 // Both ways of sharing use as few shafts as they can, and return none only if there's no way.
-import ./draft { Shaft, no_shaft }
-import ./search { Load, can_place }
+import ../draft { Shaft, no_shaft }
+import ./uneven_search { Load, can_place }
 import ./spreading { Duty, HeddleCount, heddles_for, shafts_on_duty }
 
-part ranking
+part sharing_proofs
 
 // The duties give every load a heddle for each of its ends.
 pub spec fn holds_loads(duties: [Duty], loads: [Size]) -> Bool {
@@ -50,7 +50,7 @@ pub fn share_evenly(loads: [Size], shafts: Int, heddles: HeddleCount) -> List<Du
 // So it's a complete search, which only leaves out choices that can't do better than one it tries.
 pub fn share_unevenly(loads: [Size], heddles: [HeddleCount]) -> List<Duty>? {
   require every load in loads { load >= 1 }
-  claim never panics except ["deep recursion", prelude.Slice.sum, search.running_totals]
+  claim never panics except ["deep recursion", prelude.Slice.sum, uneven_search.running_totals]
   claim if result is some(duties) { is_sharing(duties, loads, heddles) }
 
   // Nothing moves unless it has to.
@@ -96,7 +96,12 @@ pub fn share_unevenly(loads: [Size], heddles: [HeddleCount]) -> List<Duty>? {
     ranked = shaft_order.map(at => other[at])
     reordering_keeps_totals(other, shaft_order)
     idle_shafts_add_nothing(ranked)
-    search.solution_can_be_placed(on_duty(ranked), queue, sizes[..shafts_on_duty(other)], ends)
+    uneven_search.solution_can_be_placed(
+      on_duty(ranked),
+      queue,
+      sizes[..shafts_on_duty(other)],
+      ends,
+    )
   }
 
   for count in loads.size..=heddles.size {
@@ -106,7 +111,7 @@ pub fn share_unevenly(loads: [Size], heddles: [HeddleCount]) -> List<Duty>? {
       }
     }
 
-    if search.find_duties(queue, sizes[..count]) is some(ranked) {
+    if uneven_search.find_duties(queue, sizes[..count]) is some(ranked) {
       // The queue is the loads in another order, so none is left out.
       prove every index, load in loads { load <= heddles_for(ranked, index + 1) } by {
         prove any queued in queue { queued.source == index + 1 and queued.ends == load }

@@ -1,5 +1,5 @@
 // Proves that the search's shortcuts lose nothing. Nothing in this file runs.
-part of search
+part of uneven_search
 
 // The search with no shortcuts: it's true if any choice of shafts from `first` on meets the need,
 // and leaves enough for the later loads.

@@ -1,5 +1,5 @@
 // Spreads the ends of crowded shafts over spare ones, which then rise with them.
-import ./draft { Draft, Place, Shaft, is_taken, no_shaft, same_cloth, shafts_taken }
+import ../draft { Draft, Place, Shaft, is_taken, no_shaft, same_cloth, shafts_taken }
 
 pub type HeddleCount = Int where it >= 0
 

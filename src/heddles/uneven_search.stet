@@ -1,10 +1,10 @@
 // Searches for a way to give each load enough heddles, from shafts of different sizes. A shaft's
 // *size* is its number of heddles, and shafts are always listed from the largest down.
-import ./draft { Shaft, no_shaft }
+import ../draft { Shaft, no_shaft }
 import ./pricing { Prices }
 import ./spreading { Duty, HeddleCount, heddles_for }
 
-part pruning
+part uneven_search_proofs
 
 // The ends on one of the reduced draft's shafts.
 pub data Load { source: Shaft, ends: Size }

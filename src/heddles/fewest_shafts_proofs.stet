@@ -5,7 +5,7 @@
 // `reduced` is the reduced threading, and `other` is any threading of the same cloth. Each of the
 // other's shafts holds ends from just one reduced shaft. So if its shafts are taken one at a time,
 // each adds at most one to the count of shafts that the ends so far need.
-import ./draft {
+import ../draft {
   Draft, Place, Shaft, distinct_shafts_are_taken, is_taken, no_shaft, same_cloth, shafts_taken,
 }
 import ./sharing { is_sharing }
