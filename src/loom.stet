@@ -1,13 +1,13 @@
 // Decides whether a draft fits a weaver's loom, and how.
 import ./draft { Count, Draft, Shaft, needs_more_than, no_shaft, same_cloth, shafts_taken }
 import ./reduction
-import ./heddles/sharing
 import ./heddles/fewest_shafts_proofs {
   counting_is_enough, duties_of, idle_shaft_is_saved, threading_is_a_sharing,
 }
+import ./heddles/sharing
 import ./heddles/spreading { HeddleCount, shafts_on_duty }
-import ./treadles { Treadles }
-import ./treadling as tied { Treadling, can_give, two_footed }
+import ./treadles/choose_presses { Treadles }
+import ./treadles/tie_up_and_treadling as tied { Treadling, can_give, two_footed }
 
 pub type Heddles = plenty | on_each_shaft(Count) | by_shaft(List<HeddleCount>)
 

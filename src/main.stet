@@ -11,7 +11,7 @@ import ./loom { Heddles, Loom }
 import ./notation
 import ./printout
 import ./heddles/spreading { HeddleCount }
-import ./treadles { Feet, Treadles }
+import ./treadles/choose_presses { Feet, Treadles }
 
 // Rethreads a weaving draft onto the fewest shafts that give the same cloth.
 data Options {

@@ -1,7 +1,7 @@
 // Reads and writes drafts as text. README.md describes the notation.
 import unicode
 import ./draft { Draft, Place, Shaft, no_shaft }
-import ./treadling { Press }
+import ./treadles/tie_up_and_treadling { Press }
 
 // Stands for an end that's on no shaft, or a pick or a treadle that lifts none.
 const nothing = "-"

@@ -3,8 +3,8 @@
 //
 // Both ways of sharing use as few shafts as they can, and return none only if there's no way.
 import ../draft { Shaft, no_shaft }
-import ./uneven_search { Load, can_place }
 import ./spreading { Duty, HeddleCount, heddles_for, shafts_on_duty }
+import ./uneven_search { Load, can_place }
 
 part sharing_proofs
 

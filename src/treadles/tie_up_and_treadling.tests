@@ -1,5 +1,5 @@
-import ./made_up { draft_of }
-import ./notation
+import ../made_up { draft_of }
+import ../notation
 
 fn sets(lists: List<List<Shaft>>) -> List<Set<Shaft>> { draft_of([], lists).lifts }
 

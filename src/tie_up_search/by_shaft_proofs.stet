@@ -125,7 +125,7 @@ proof fn one_group_holds_all(state: ShaftSearch, group: Group, ties: Ties) {
   prove range_list(0, capacity)
     == range_list(0, state.task.sheds.size) + range_list(state.task.sheds.size, capacity)
   sheds = range_list(0, state.task.sheds.size)
-  tying.cost_adds_up(state.task, ties)
+  tie_up_task.cost_adds_up(state.task, ties)
   prove state.picks == sheds.sum(at => state.task.picks_of(at))
   prove state.alone_in(group.sheds, ties)
     == sheds.sum(at => state.task.picks_of(at) - state.task.cost_of(ties, at))
@@ -179,7 +179,7 @@ proof fn sheds_take_a_pair_each(state: ShaftSearch, group: Group, ties: Ties) {
     is_below(group.sheds, state.task.sheds.size)
   claim group.has_room()
 
-  tying.pairs_differ(state.task, ties)
+  tie_up_task.pairs_differ(state.task, ties)
   prove every shed in 0..state.task.sheds.size {
     state.pairs.get(state.place_of(shed, ties)) is some(pair)
       and pair.first == state.task.pair_of(ties, shed).0
@@ -207,7 +207,7 @@ proof fn singles_run_out(state: ShaftSearch, group: Group, singles: u64, ties: T
     if state.task.is_alone(ties, shed) { has_bit(singles, state.task.pair_of(ties, shed).0) }
   }
 
-  tying.treadles_run_out(state.task, ties, group.sheds.members(), bits.ones_of(singles))
+  tie_up_task.treadles_run_out(state.task, ties, group.sheds.members(), bits.ones_of(singles))
 }
 
 proof fn same_ties_are_as_good(task: Task, other: Ties, ties: Ties) {
@@ -302,7 +302,7 @@ proof fn twins_are_alike(
 
   if range_list(0, 64).find_where(at => is_untidy(ties, shaft, twins, at)) is some(untidy) {
     tidying_lowers_lateness(ties, shaft, untidy, state.task.treadles)
-    tying.swap_is_as_good(state.task, ties, untidy, untidy + 1)
+    tie_up_task.swap_is_as_good(state.task, ties, untidy, untidy + 1)
     twins_are_alike(state, chosen, shaft, twins, best, swapped(ties, untidy, untidy + 1))
   } else {
     prove is_tidy_at(ties, shaft, twins)

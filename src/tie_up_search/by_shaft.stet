@@ -4,10 +4,10 @@
 // Each shed needs a pair of treadles of its own, which agrees with it on the shafts that are tied
 // so far. So, as in reduction.stet, each shaft splits the sheds into groups, and the pairs with
 // them. It's a dead end if a group has more sheds than pairs.
+import ../treadles/sheds { TieUp, Ties, is_wide }
 import ./bits { Bits, capacity }
 import ./effort { Effort }
-import ./sheds { TieUp, Ties, is_wide }
-import ./tying { Answer, Pair, Task, is_no_worse, swapped }
+import ./tie_up_task { Answer, Pair, Task, is_no_worse, swapped }
 
 part by_shaft_proofs
 
@@ -417,7 +417,7 @@ inline fn ShaftSearch.most_alone(self, group: Group) -> Int {
     }
   } by {
     singles_run_out(self, group, group.pairs.first_word() & low_bits(@task.treadles), ties)
-    tying.heaviest_go_alone(@task, ties, sheds, room)
+    tie_up_task.heaviest_go_alone(@task, ties, sheds, room)
   }
 
   var left = group.sheds, picks = 0

@@ -3,11 +3,11 @@
 // treadle.
 //
 // It's a dead end if the treadles that are left can't make enough of the sheds that are left.
+import ../treadles/sheds { Row, Ties, is_wide }
 import ./bits { Bits, capacity }
 import ./effort { Effort }
-import ./sheds { Row, Ties, is_wide }
+import ./tie_up_task { Answer, Task, is_no_worse }
 import ./totals { Totals }
-import ./tying { Answer, Task, is_no_worse }
 
 part by_treadle_proofs
 

@@ -1,13 +1,13 @@
-// Chooses the treadles that each pick presses.
-import ./draft { Count, Draft, Shaft }
+// Chooses the treadles that each pick presses, so that as few picks as possible take two feet.
+import ../draft { Count, Draft, Shaft }
+import ../tie_up_search/choose_method
+import ../tie_up_search/tie_up_task { Task }
 import ./sheds {
   Shed, TieUp, Ties, are_different, are_heaviest_first, different_sheds, is_wide, press_for, row_of,
 }
-import ./treadling { Press, can_give, can_tie, two_footed }
-import ./turns
-import ./tying { Task }
+import ./tie_up_and_treadling { Press, can_give, can_tie, two_footed }
 
-part pressing
+part choose_presses_proofs
 
 // How many treadles she can press at once.
 pub type Feet = Int where 1 <= it <= 2, "has to be 1 or 2"
@@ -69,7 +69,7 @@ pub fn Treadles.plan(self, draft: Draft) -> Footwork {
 // Says whether `plan` has to search, and that isn't known to be quick, for a cloth that needs this
 // many shafts.
 pub fn Treadles.may_take_long(self, lifts: [Set<Shaft>], shafts: Size) -> Bool {
-  if @feet == 1 or turns.is_quick(shafts, @count) { return false }
+  if @feet == 1 or choose_method.is_quick(shafts, @count) { return false }
 
   sheds = Set.of(lifts.map(lift => lift.keys().sorted())).count(shed => not shed.is_empty())
   sheds > @count and @has_pairs_for(sheds)
@@ -107,7 +107,7 @@ fn Treadles.best_tie_up(self, sheds: [Shed], shafts: Size) -> TieUp? {
     prove every other: Ties {
       if task.is_met_by(other) { not @can_work(other, sheds) }
     } by {
-      tying.some_shed_takes_two(task, other)
+      tie_up_task.some_shed_takes_two(task, other)
     }
 
     return none
@@ -117,11 +117,11 @@ fn Treadles.best_tie_up(self, sheds: [Shed], shafts: Size) -> TieUp? {
     prove every other: Ties {
       if task.is_met_by(other) { false }
     } by {
-      tying.pairs_run_out(task, other)
+      tie_up_task.pairs_run_out(task, other)
     }
 
     return none
   }
 
-  turns.search(task)?.tie_up
+  choose_method.search(task)?.tie_up
 }

@@ -1,7 +1,7 @@
 import random
-import ./draft { Place, Shaft }
-import ./made_up { draft_of }
-import ./treadling { Treadling }
+import ../draft { Place, Shaft }
+import ../made_up { draft_of }
+import ./tie_up_and_treadling { Treadling }
 
 test "if there are treadles enough, each different shed gets one" {
   draft = draft_of([1, 2], [[1], [], [2], [1, 2], [1], [2], [1]])

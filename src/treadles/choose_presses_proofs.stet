@@ -1,6 +1,6 @@
 // Proves that choosing the presses for each pick is the same job as choosing a tie-up for the
 // different sheds. Nothing here runs.
-part of treadles
+part of choose_presses
 
 spec fn are_rows_of(rows: [List<Bool>], lifts: [Set<Shaft>], shafts: Size) -> Bool {
   rows.size == lifts.size and is_wide(rows, shafts) and every pick, lift in lifts {

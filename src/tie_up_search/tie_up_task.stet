@@ -1,7 +1,9 @@
 // What a search for a tie-up is asked, and the best answer that it has so far.
-import ./sheds { Shed, TieUp, Ties, are_different, are_heaviest_first, is_wide, press_for }
+import ../treadles/sheds {
+  Shed, TieUp, Ties, are_different, are_heaviest_first, is_wide, press_for,
+}
 
-part counting
+part tie_up_task_proofs
 
 // To make every shed with this many treadles, so that as few picks as possible take two feet.
 pub type Task {

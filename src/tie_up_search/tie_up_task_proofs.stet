@@ -1,6 +1,6 @@
 // Proves what the searches rely on: that treadles can trade places, and that no two sheds are made
 // by the same treadles. Nothing here runs. Sheds are given by their indexes in the task.
-part of tying
+part of tie_up_task
 
 pub spec fn traded(treadle: Int, a: Int, b: Int) -> Int {
   if treadle == a { b } else if treadle == b { a } else { treadle }

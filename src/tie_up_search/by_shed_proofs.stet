@@ -122,7 +122,7 @@ proof fn swap_follows_plan(task: Task, plan: [Pair?], used: Size, ties: Ties, a:
   require 0 <= a <= b < task.treadles, a == b or used <= a
   claim follows(swapped(ties, a, b), task, plan) and task.is_as_good(swapped(ties, a, b), ties)
 
-  tying.swap_is_as_good(task, ties, a, b)
+  tie_up_task.swap_is_as_good(task, ties, a, b)
   prove every shed, chosen in plan {
     if chosen is some(pair) {
       presses(swapped(ties, a, b), pair.first, pair.second, task.sheds[shed].row)
@@ -162,7 +162,7 @@ proof fn unused_treadles_are_alike(
   first = min(one, used)
   halfway = swapped(ties, first, one)
   swap_follows_plan(task, plan, used, ties, first, one)
-  tying.swap_keeps_shed(ties, first, one, row)
+  tie_up_task.swap_keeps_shed(ties, first, one, row)
   if one == other {
     prove presses(halfway, first, first, row)
   } else {

@@ -1,5 +1,5 @@
 import random
-import ./sheds { Row, TieUp, different_sheds, press_for }
+import ../treadles/sheds { Row, TieUp, different_sheds, press_for }
 
 // Makes up a task that's near the edge of what fits. Most of its sheds come from a hidden tie-up.
 fn made_up_task(seed: u64, shafts: Size, treadles: Size) -> Task {

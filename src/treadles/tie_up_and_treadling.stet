@@ -1,5 +1,6 @@
-// A floor loom's tie-up, and the treadles to press in each pick.
-import ./draft { Count, Draft, Shaft, same_cloth }
+// A floor loom's tie-up, and the treadles to press in each pick, as they're printed. Once the
+// presses are chosen, this ties the treadles to her shafts and numbers them.
+import ../draft { Count, Draft, Shaft, same_cloth }
 
 // The treadles that are pressed together, one with each foot. Each is an index into the tie-up.
 pub type Press = List<Size>

@@ -5,7 +5,7 @@ import ./by_shaft
 import ./by_shed
 import ./by_treadle
 import ./effort { Effort, Steps }
-import ./tying { Answer, Task }
+import ./tie_up_task { Answer, Task }
 
 // With up to this many treadles, it's known which search was the quicker on the hardest drafts: the
 // one by shed with up to this many more sheds than treadles, and otherwise the one by shaft.

@@ -1,8 +1,8 @@
 // Searches for the best tie-up by giving one shed at a time its treadles. It doesn't choose their
 // ties, but only keeps track of what the sheds so far demand and forbid.
+import ../treadles/sheds { Row, Ties, is_wide }
 import ./effort { Effort }
-import ./sheds { Row, Ties, is_wide }
-import ./tying { Answer, Pair, Task, is_no_worse, pair_for, swapped }
+import ./tie_up_task { Answer, Pair, Task, is_no_worse, pair_for, swapped }
 
 part by_shed_proofs
 
@@ -321,9 +321,9 @@ fn fewest_two_footed(task: Task, plan: [Pair?], bounds: [Bounds]) -> Int {
       if task.is_alone(ties, at) { free.has(task.pair_of(ties, at).0) }
     }
 
-    tying.treadles_run_out(task, ties, hopeful, free)
-    tying.heaviest_go_alone(task, ties, hopeful, free.size)
-    tying.cost_adds_up(task, ties)
+    tie_up_task.treadles_run_out(task, ties, hopeful, free)
+    tie_up_task.heaviest_go_alone(task, ties, hopeful, free.size)
+    tie_up_task.cost_adds_up(task, ties)
     prove sheds == range_list(0, task.sheds.size)
     prove doomed.sum(at => task.sheds[at].picks) == doomed.sum(at => task.cost_of(ties, at))
     prove crowded_out.sum(at => task.sheds[at].picks) == crowded_out.sum(at => task.picks_of(at))

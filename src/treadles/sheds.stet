@@ -1,6 +1,6 @@
 // The different sheds of a lift plan, and how a tie-up makes them.
-import ./draft { Shaft }
-import ./treadling { Press }
+import ../draft { Shaft }
+import ./tie_up_and_treadling { Press }
 
 // Says for each shaft, from shaft 1, whether a shed or a treadle raises it.
 pub type Row = List<Bool>
