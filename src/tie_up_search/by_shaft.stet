@@ -12,7 +12,7 @@ import ./tie_up_task { Answer, Pair, Task, is_no_worse, swapped }
 part by_shaft_proofs
 
 // These make 105 pairs, so there's a bit for each in a Bits. Each one more doubles the choices.
-pub const most_treadles = 14
+const most_treadles = 14
 
 // One way to tie a shaft. It has a bit for each treadle that it's tied to, and for each pair that
 // then raises it.
@@ -43,14 +43,18 @@ type ShaftSearch {
   picks: Int,           // in all the sheds
   raising: List<Bits>,  // for each shaft, a bit for each shed that raises it
 }
-  claim @task.treadles <= most_treadles and @task.sheds.size <= capacity
+  claim can_do(@task)
   claim are_pairs(@pairs, @task.treadles) and are_columns(@raising, @task)
   claim @picks == @task.sheds.sum(shed => shed.picks)
+
+pub fn can_do(task: Task) -> Bool {
+  task.treadles <= most_treadles and task.sheds.size <= capacity
+}
 
 // Improves on the best answer until there's no better one, or the effort is spent.
 pub fn search(task: Task, edit effort: Effort, edit best: Answer?) {
   proved require task.bears_out(best)
-  require task.treadles <= most_treadles, task.sheds.size <= capacity
+  require can_do(task)
   claim terminates
   claim never panics except ["deep recursion", prelude.Slice.sum]
   claim task.bears_out(best) and (effort.left is none) == (old effort.left is none)

@@ -51,13 +51,17 @@ type TreadleSearch {
   exactly: List<Bits>,  // the shed that raises just those shafts
   around: List<Bits>,   // the sheds that raise at least those
 }
-  claim @task.shafts <= most_shafts and @task.treadles < capacity and @lifts.size <= capacity
+  claim can_do(@task)
   claim are_lifts(@lifts, @task) and are_tables(@exactly, @around, @lifts)
+
+pub fn can_do(task: Task) -> Bool {
+  task.shafts <= most_shafts and task.treadles < capacity and task.sheds.size <= capacity
+}
 
 // Improves on the best answer until there's no better one, or the effort is spent.
 pub fn search(task: Task, edit effort: Effort, edit best: Answer?) {
   proved require task.bears_out(best)
-  require task.shafts <= most_shafts, task.treadles < capacity, task.sheds.size <= capacity
+  require can_do(task)
   claim terminates
   claim never panics except ["deep recursion", prelude.Slice.sum]
   claim task.bears_out(best) and (effort.left is none) == (old effort.left is none)
@@ -73,7 +77,7 @@ pub fn search(task: Task, edit effort: Effort, edit best: Answer?) {
 }
 
 fn TreadleSearch.new(task: Task) -> TreadleSearch {
-  proved require task.shafts <= most_shafts, task.treadles < capacity, task.sheds.size <= capacity
+  proved require can_do(task)
   claim never panics
   claim identical(result.task, task)
 

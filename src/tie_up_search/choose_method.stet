@@ -1,6 +1,5 @@
 // Chooses how to search for the best tie-up. Each search finds one, and each is far quicker than
 // the others on some drafts. Where it's hard to tell which, they take turns.
-import ./bits
 import ./by_shaft
 import ./by_shed
 import ./by_treadle
@@ -35,10 +34,8 @@ pub fn search(task: Task) -> Answer? {
 fn Method.can_do(self, task: Task) -> Bool {
   match self {
     :by_shed => true
-    :by_treadle => task.shafts <= by_treadle.most_shafts
-      and task.treadles < bits.capacity
-      and task.sheds.size <= bits.capacity
-    :by_shaft => task.treadles <= by_shaft.most_treadles and task.sheds.size <= bits.capacity
+    :by_treadle => by_treadle.can_do(task)
+    :by_shaft => by_shaft.can_do(task)
   }
 }
 
@@ -47,15 +44,11 @@ fn methods_for(task: Task) -> List<Method> {
 
   if task.treadles <= few_treadles {
     is_crowded = task.sheds.size - task.treadles > few_extra_sheds
-    return if is_crowded and Method.by_shaft.can_do(task) { [:by_shaft] } else { [:by_shed] }
+    return if is_crowded and by_shaft.can_do(task) { [:by_shaft] } else { [:by_shed] }
   }
 
-  if not Method.by_treadle.can_do(task) { return [:by_shed] }
-  if Method.by_shaft.can_do(task) {
-    [:by_shed, :by_treadle, :by_shaft]
-  } else {
-    [:by_shed, :by_treadle]
-  }
+  if not by_treadle.can_do(task) { return [:by_shed] }
+  if by_shaft.can_do(task) { [:by_shed, :by_treadle, :by_shaft] } else { [:by_shed, :by_treadle] }
 }
 
 // Each turn starts afresh, but with the best answer so far. The turns get longer until a search
