@@ -1,4 +1,5 @@
 // Decides whether a draft fits a weaver's loom, and how.
+import cost
 import ./draft { Count, Draft, Shaft, needs_more_than, no_shaft, same_cloth, shafts_taken }
 import ./reduction
 import ./heddles/fewest_shafts_proofs {
@@ -107,14 +108,14 @@ spec fn Loom.is_best_threading(self, original: Draft, fitting: Fitting) -> Bool 
       or taken < shafts_taken(original.threading, @shafts))
 }
 
-// Finishes what `thread` began, by tying up any treadles. They're separate steps so that she can be
-// told in between that this one may take long.
+// Finishes what `thread` began, by tying up any treadles.
 pub fn Loom.fit(self, original: Draft, threaded: Fitting) -> Fitting {
   proved require @is_best_threading(original, threaded)
 
   // She always gets an answer, unless the stack runs out or a sum overflows. That would take far
   // more shafts or treadles than any loom has.
   claim terminates
+  claim cost.wait_time() <= 0s
   claim never panics except ["deep recursion", prelude.Slice.sum]
 
   claim same_cloth(original, result.draft)
@@ -227,12 +228,6 @@ pub fn Loom.fit(self, original: Draft, threaded: Fitting) -> Fitting {
       Fitting { ..threaded, draft: Draft { ..threaded.draft, lifts }, treadling }
     }
   }
-}
-
-// Says whether `fit` will come to a search for a tie-up that isn't known to be quick.
-pub fn Loom.may_take_long(self, threaded: Fitting) -> Bool {
-  treadles = @treadles else return false
-  threaded.verdict is :fits and treadles.may_take_long(threaded.draft.lifts, threaded.fewest_shafts)
 }
 
 // Says why she has to rethread, if that saves her no shaft.

@@ -11,6 +11,7 @@ import ./loom { Heddles, Loom }
 import ./notation
 import ./printout
 import ./heddles/spreading { HeddleCount }
+import ./tie_up_search/choose_method { Notice }
 import ./treadles/choose_presses { Feet, Treadles }
 
 // Rethreads a weaving draft onto the fewest shafts that give the same cloth.
@@ -71,6 +72,16 @@ fn checked_cloth(original: Draft, rethreaded: Draft) -> Drawdown {
   cloth
 }
 
+type LoggedNotice {}
+
+LoggedNotice is Notice {
+  fn search_may_take_long(self) {
+    Log.line(
+      "rethread: finding the best tie-up may take long. Leave out --treadles to get a lift plan."
+    )
+  }
+}
+
 fn run(options: Options) -> u8 {
   // The page's picture is what the guild's code drew from her draft, and from the new one too.
   claim before printout.write(hers, _, shown, drawn) {
@@ -102,14 +113,7 @@ fn run(options: Options) -> u8 {
 
   loom = options.loom()
   original = read_draft(options.draft)
-  threaded = loom.thread(original)
-  if loom.may_take_long(threaded) {
-    Log.line(
-      "rethread: finding the best tie-up may take long. Leave out --treadles to get a lift plan."
-    )
-  }
-
-  fitting = loom.fit(original, threaded)
+  fitting = with Notice = LoggedNotice {} { loom.fit(original, loom.thread(original)) }
 
   // If the guild's process dies, the call to it panics.
   cloth = tasks.isolated(() => checked_cloth(original, fitting.draft)) catch tasks.StopReport(_) {

@@ -1,5 +1,6 @@
 // Chooses how to search for the best tie-up. Each search finds one, and each is far quicker than
 // the others on some drafts. Where it's hard to tell which, they take turns.
+import cost
 import ./by_shaft
 import ./by_shed
 import ./by_treadle
@@ -11,23 +12,29 @@ import ./tie_up_task { Answer, Task }
 const few_treadles = 10
 const few_extra_sheds = 6
 
-// With up to this many shafts as well, every search that was timed took seconds at most.
-const few_shafts = 8
+// Within both of these, every search that was timed took seconds at most. They only decide whether
+// she's told that a search may take long, and have no say in the method or the tie-up.
+const quick_shafts = 8
+const quick_treadles = 10
 
 // This is long enough for the search by shed to finish most drafts.
 const first_turn = 50_000_000
 
 type Method = by_shed | by_treadle | by_shaft
 
-pub fn is_quick(shafts: Int, treadles: Int) -> Bool {
-  shafts <= few_shafts and treadles <= few_treadles
+// How she's told, as a search starts. Since main answers it by writing to the log, a function that
+// leads here can only claim that it terminates if it also claims that it never waits.
+pub port Notice {
+  search_may_take_long()
 }
 
 pub fn search(task: Task) -> Answer? {
   claim terminates
+  claim cost.wait_time() <= 0s
   claim never panics except ["deep recursion", prelude.Slice.sum]
   claim task.is_settled_by(result)
 
+  if task.shafts > quick_shafts or task.treadles > quick_treadles { Notice.search_may_take_long() }
   take_turns(task, methods_for(task), first_turn)
 }
 

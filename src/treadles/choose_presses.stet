@@ -1,4 +1,5 @@
 // Chooses the treadles that each pick presses, so that as few picks as possible take two feet.
+import cost
 import ../draft { Count, Draft, Shaft }
 import ../tie_up_search/choose_method
 import ../tie_up_search/tie_up_task { Task }
@@ -26,6 +27,7 @@ pub spec fn Treadles.allow(self, presses: [Press]) -> Bool {
 pub fn Treadles.plan(self, draft: Draft) -> Footwork {
   proved require draft.has_no_slips(), draft.fits_on(draft.threading.size)
   claim terminates
+  claim cost.wait_time() <= 0s
   claim never panics except ["deep recursion", prelude.Slice.sum]
   claim if result is :presses(presses) { @allow(presses) and can_give(presses, draft.lifts) }
 
@@ -66,15 +68,6 @@ pub fn Treadles.plan(self, draft: Draft) -> Footwork {
   :presses(presses)
 }
 
-// Says whether `plan` has to search, and that isn't known to be quick, for a cloth that needs this
-// many shafts.
-pub fn Treadles.may_take_long(self, lifts: [Set<Shaft>], shafts: Size) -> Bool {
-  if @feet == 1 or choose_method.is_quick(shafts, @count) { return false }
-
-  sheds = Set.of(lifts.map(lift => lift.keys().sorted())).count(shed => not shed.is_empty())
-  sheds > @count and @has_pairs_for(sheds)
-}
-
 // Each shed needs a treadle or a pair of them that no other has.
 fn Treadles.has_pairs_for(self, sheds: Size) -> Bool {
   2 * sheds <= i128(@count) * (i128(@count) + 1)
@@ -92,6 +85,7 @@ spec fn Treadles.can_make(self, ties: Ties, row: [Bool]) -> Bool {
 fn Treadles.best_tie_up(self, sheds: [Shed], shafts: Size) -> TieUp? {
   proved require are_different(sheds, shafts), are_heaviest_first(sheds)
   claim terminates
+  claim cost.wait_time() <= 0s
   claim never panics except ["deep recursion", prelude.Slice.sum]
   claim if result is some(rows) { is_wide(rows, shafts) and @can_work(Ties { rows }, sheds) }
   claim every other: Ties {
