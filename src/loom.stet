@@ -1,7 +1,7 @@
 // Decides whether a draft fits a weaver's loom, and how.
 import cost
-import ./draft { Count, Draft, Shaft, needs_more_than, no_shaft, same_cloth, shafts_taken }
-import ./reduction
+import ./draft { Count, Draft, Place, Shaft, needs_more_than, no_shaft, same_cloth, shafts_taken }
+import ./reduction { is_reduction_of }
 import ./heddles/fewest_shafts_proofs {
   counting_is_enough, duties_of, idle_shaft_is_saved, threading_is_a_sharing,
 }
@@ -74,52 +74,28 @@ spec fn Loom.can_treadle(self, original: Draft, draft: Draft, treadling: Treadli
     and @can_press(treadling)
 }
 
-// What `thread` hands on to `fit`, whose claims say what each part means for her.
-spec fn Loom.is_best_threading(self, original: Draft, fitting: Fitting) -> Bool {
-  draft = fitting.draft
-  fewest = fitting.fewest_shafts
-  taken = shafts_taken(draft.threading, @shafts)
-  verdict_is_right = match fitting.verdict {
-    :fits => @can_weave(draft) and draft.lifts_within(@shafts) and fewest <= taken
-    :too_few_shafts => needs_more_than(original, @shafts) and draft.fits_on(fewest)
-    :too_few_heddles => @heddles is not :plenty and draft.fits_on(@shafts) and draft.fits_on(fewest)
-    :too_few_treadles(_) => false
-  }
-
-  verdict_is_right
-    and fitting.treadling is none
-    and same_cloth(original, draft)
+// The draft has her cloth and no slips, and the loom has all that it threads and raises.
+spec fn Loom.is_ready_to_weave(self, original: Draft, draft: Draft) -> Bool {
+  same_cloth(original, draft)
     and draft.has_no_slips()
-    and (every other: Draft {
-      if same_cloth(original, other) and @can_weave(other) {
-        fitting.verdict is :fits and draft.shafts_used() <= shafts_taken(other.threading, @shafts)
-      }
-    })
-    and not needs_more_than(original, fewest)
-    and (fewest == 0 or needs_more_than(original, fewest - 1))
-    and (if @can_keep(original, fewest) {
-      fitting.verdict is :fits and draft.threading == original.threading
-    } else {
-      @heddles is not :plenty or draft.fits_on(fewest)
-    })
-    and (fitting.verdict is not :fits
-      or draft.threading == original.threading
-      or not @can_weave(original)
-      or taken < shafts_taken(original.threading, @shafts))
+    and @can_weave(draft)
+    and draft.lifts_within(@shafts)
 }
 
-// Finishes what `thread` began, by tying up any treadles.
-pub fn Loom.fit(self, original: Draft, threaded: Fitting) -> Fitting {
-  proved require @is_best_threading(original, threaded)
-
+// Fits her draft to the loom, in three steps: it reduces the draft, chooses a threading for her
+// shafts and heddles, and ties up any treadles. Its claims are the promises that she can rely on.
+pub fn Loom.fit(self, original: Draft) -> Fitting {
   // She always gets an answer, unless the stack runs out or a sum overflows. That would take far
-  // more shafts or treadles than any loom has.
+  // more shafts or treadles than any loom has. The claim about waiting is for the `Notice` port.
   claim terminates
   claim cost.wait_time() <= 0s
-  claim never panics except ["deep recursion", prelude.Slice.sum]
+  claim never panics except ["deep recursion", prelude.Slice.sum, uneven_search.running_totals]
 
+  // Whether or not it fits, the new draft has her cloth, and nothing to warn of.
   claim same_cloth(original, result.draft)
   claim result.draft.has_no_slips()
+
+  // If it fits, it takes no shaft and no heddle that she doesn't have.
   claim if result.verdict is :fits {
     @can_weave(result.draft) and result.draft.lifts_within(@shafts)
   }
@@ -146,10 +122,26 @@ pub fn Loom.fit(self, original: Draft, threaded: Fitting) -> Fitting {
     }
   }
 
-  // The treadles are only blamed if nothing else falls short, and they never change the threading.
-  claim (result.verdict is :fits | :too_few_treadles(_)) == (threaded.verdict is :fits)
-  claim if result.verdict is :too_few_treadles(_) { @treadles is not none }
-  claim if result.verdict is :fits { result.draft.threading == threaded.draft.threading }
+  // A refusal blames the shafts only if no heddles would help, the heddles only if there are shafts
+  // enough, and the treadles only if nothing else falls short.
+  claim if result.verdict is :too_few_shafts { needs_more_than(original, @shafts) }
+  claim if result.verdict is :too_few_heddles {
+    @heddles is not :plenty and result.draft.fits_on(@shafts)
+  }
+
+  claim if result.verdict is :too_few_treadles(_) {
+    @treadles is not none and any other: Draft { same_cloth(original, other) and @can_weave(other) }
+  }
+
+  // A draft that's refused is shown on its fewest shafts.
+  claim if result.verdict is not :fits { result.draft.fits_on(result.fewest_shafts) }
+
+  // Some threading gives the cloth on `fewest_shafts`, and none does on fewer.
+  claim not needs_more_than(original, result.fewest_shafts)
+  claim if result.fewest_shafts > 0 { needs_more_than(original, result.fewest_shafts - 1) }
+  claim if result.verdict is :fits {
+    result.fewest_shafts <= shafts_taken(result.draft.threading, @shafts)
+  }
 
   // No threading that her loom can weave takes fewer shafts, spare ones included.
   claim if result.verdict is :fits {
@@ -160,26 +152,9 @@ pub fn Loom.fit(self, original: Draft, threaded: Fitting) -> Fitting {
     }
   }
 
-  claim if result.verdict is :fits {
-    result.fewest_shafts <= shafts_taken(result.draft.threading, @shafts)
-  }
-
-  claim if result.verdict is :too_few_shafts { needs_more_than(original, @shafts) }
-  claim if result.verdict is :too_few_heddles {
-    @heddles is not :plenty and result.draft.fits_on(@shafts)
-  }
-
-  // Some threading gives the cloth on `fewest_shafts`, and none does on fewer.
-  claim not needs_more_than(original, result.fewest_shafts)
-  claim if result.fewest_shafts > 0 { needs_more_than(original, result.fewest_shafts - 1) }
-  claim if result.verdict is not :fits { result.draft.fits_on(result.fewest_shafts) }
+  // With plenty of heddles, only her own numbers can leave gaps.
   claim if @heddles is :plenty and not @can_keep(original, result.fewest_shafts) {
     result.draft.fits_on(result.fewest_shafts)
-  }
-
-  // If no shaft can be saved and her own threading will do, each end stays where she put it.
-  claim if result.verdict is :fits and @can_keep(original, result.fewest_shafts) {
-    result.draft.threading == original.threading
   }
 
   // She's only asked to rethread if her loom can't weave hers, or that takes fewer shafts.
@@ -188,11 +163,23 @@ pub fn Loom.fit(self, original: Draft, threaded: Fitting) -> Fitting {
       or shafts_taken(result.draft.threading, @shafts) < shafts_taken(original.threading, @shafts)
   }
 
-  treadles = @treadles else return threaded
-  if threaded.verdict is not :fits { return threaded }
+  // Tying up the treadles never changes the threading.
+  claim if result.verdict is :fits {
+    @choose_threading(original, reduction.reduce(original)) is some(threaded)
+      and result.draft.threading == threaded.threading
+  }
+
+  reduced = reduction.reduce(original)
+  fewest_shafts = reduced.highest_shaft()
+  if fewest_shafts > @shafts {
+    return Fitting { verdict: :too_few_shafts, draft: reduced, fewest_shafts }
+  }
+
+  threaded = @choose_threading(original, reduced)
+    else return Fitting { verdict: :too_few_heddles, draft: reduced, fewest_shafts }
+  treadles = @treadles else return Fitting { verdict: :fits, draft: threaded, fewest_shafts }
 
   // Spreading makes no difference to the treadles, and the search is quicker without it.
-  reduced = reduction.reduce(original)
   prove every other: Draft {
     every rival: Treadling {
       if @can_treadle(original, other, rival) {
@@ -206,28 +193,121 @@ pub fn Loom.fit(self, original: Draft, threaded: Fitting) -> Fitting {
 
   match treadles.plan(reduced) {
     :too_many_sheds(sheds) => Fitting {
-      ..threaded,
       verdict: :too_few_treadles(sheds),
       draft: reduced,
+      fewest_shafts,
     }
     :presses(presses) => {
-      proof tied.any_threading_will_do(presses, reduced, threaded.draft)
-      treadling = Treadling.of(presses, threaded.draft.lifts)
-      lifts = treadling.lifts()
-
-      // The treadles raise just what the lift plan did.
-      prove every pick, lift in lifts {
-        every shaft: Shaft { lift.has(shaft) == threaded.draft.lifts[pick].has(shaft) }
-      }
-
-      prove every pick, lift in lifts {
-        every shaft in lift { threaded.draft.lifts[pick].has(shaft) and shaft <= @shafts }
-      }
-
-      // The guild's code checks this draft, so it has to have what the treadles really raise.
-      Fitting { ..threaded, draft: Draft { ..threaded.draft, lifts }, treadling }
+      proof tied.any_threading_will_do(presses, reduced, threaded)
+      treadling = Treadling.of(presses, threaded.lifts)
+      Fitting { verdict: :fits, draft: as_treadled(threaded, treadling), fewest_shafts, treadling }
     }
   }
+}
+
+// Keeps her own threading, unless the loom can't weave it or another takes fewer shafts. Returns
+// none if the loom has too few heddles for any.
+fn Loom.choose_threading(self, original: Draft, reduced: Draft) -> Draft? {
+  proved require is_reduction_of(reduced, original), reduced.fits_on(@shafts)
+  claim if result is some(draft) { @is_ready_to_weave(original, draft) }
+  claim if @heddles is :plenty and result is some(draft) {
+    draft.threading == reduced.threading or @can_keep(original, reduced.highest_shaft())
+  }
+
+  claim every other: Draft {
+    if same_cloth(original, other) and @can_weave(other) {
+      result is some(draft) and draft.shafts_used() <= shafts_taken(other.threading, @shafts)
+    }
+  }
+
+  if @obstacle_to(original) is not none { return @rethread(original, reduced) }
+
+  // Spreading only adds shafts, so its search isn't worth starting unless the reduction saved one.
+  her_shafts = original.shafts_used()
+  if reduced.highest_shaft() < her_shafts
+      and @rethread(original, reduced) is some(rethreaded)
+      and rethreaded.shafts_used() < her_shafts {
+    return rethreaded
+  }
+
+  // A shaft that has ends but never rises could have been saved.
+  prove every shaft: Shaft {
+    if original.threading.has(shaft) { original.raises(shaft) }
+  } by {
+    if not original.raises(shaft) { idle_shaft_is_saved(original, shaft, @shafts) }
+  }
+
+  original.without_empty_lifts()
+}
+
+// Moves the reduced draft onto as few of the loom's shafts as will give every end a heddle.
+fn Loom.rethread(self, original: Draft, reduced: Draft) -> Draft? {
+  proved require is_reduction_of(reduced, original), reduced.fits_on(@shafts)
+  claim if result is some(draft) { @is_ready_to_weave(original, draft) }
+  claim if @heddles is :plenty { result is some(draft) and identical(draft, reduced) }
+  claim every other: Draft {
+    if same_cloth(original, other) and @can_weave(other) {
+      result is some(draft) and draft.shafts_used() <= shafts_taken(other.threading, @shafts)
+    }
+  }
+
+  loads = reduced.loads()
+  prove every index, load in loads { reduced.threading.has(index + 1) and load >= 1 }
+  shared = match @heddles {
+    :plenty => return reduced
+    :on_each_shaft(heddles) => {
+      prove every other: Draft {
+        if same_cloth(original, other) and @can_weave(other) {
+          loads.sum(load => load.ceil_div(heddles)) <= shafts_taken(other.threading, @shafts)
+        }
+      } by {
+        counting_is_enough(other.threading, reduced.threading, loads, @shafts, heddles)
+      }
+
+      sharing.share_evenly(loads, @shafts, heddles)
+    }
+    :by_shaft(counts) => {
+      prove every other: Draft {
+        if same_cloth(original, other) and @can_weave(other) {
+          sharing.is_sharing(duties_of(other.threading, reduced.threading, counts), loads, counts)
+            and shafts_on_duty(duties_of(other.threading, reduced.threading, counts))
+              <= shafts_taken(other.threading, @shafts)
+        }
+      } by {
+        threading_is_a_sharing(other.threading, reduced.threading, loads, counts)
+      }
+
+      sharing.share_unevenly(loads, counts)
+    }
+  }
+
+  duties = try shared
+  spread = spreading.spread(reduced, duties)
+
+  // No threading takes fewer shafts than are on duty, so this one leaves none of them empty.
+  prove same_cloth(original, spread) and @can_weave(spread)
+  prove shafts_on_duty(duties) <= shafts_taken(spread.threading, @shafts)
+  spread
+}
+
+// The guild's code checks the new draft, so it has to have what the treadles really raise.
+fn as_treadled(draft: Draft, treadling: Treadling) -> Draft {
+  proved require treadling.gives(draft.lifts)
+  claim result.threading == draft.threading and same_cloth(draft, result)
+  claim treadling.gives(result.lifts)
+  claim if draft.has_no_slips() { result.has_no_slips() }
+  claim every top: Place {
+    if draft.lifts_within(top) { result.lifts_within(top) }
+  }
+
+  lifts = treadling.lifts()
+
+  // The treadles raise just what the lift plan did.
+  prove every pick, lift in lifts {
+    every shaft: Shaft { lift.has(shaft) == draft.lifts[pick].has(shaft) }
+  }
+
+  Draft { ..draft, lifts }
 }
 
 // Says why she has to rethread, if that saves her no shaft.
@@ -261,97 +341,4 @@ fn Loom.obstacle_to(self, draft: Draft) -> Obstacle? {
   }
 
   none
-}
-
-// Returns her own draft, if the loom can weave it and it takes as few shafts as any threading can.
-fn Loom.as_threaded(self, original: Draft, fewest: Size) -> Draft? {
-  proved require every other: Draft {
-    if same_cloth(original, other) and @can_weave(other) {
-      fewest <= shafts_taken(other.threading, @shafts)
-    }
-  }
-
-  claim never panics
-  claim (result is not none) == @can_keep(original, fewest)
-  claim if result is some(hers) {
-    hers.threading == original.threading
-      and same_cloth(original, hers)
-      and hers.has_no_slips()
-      and hers.lifts_within(@shafts)
-  }
-
-  if fewest != original.shafts_used() or @obstacle_to(original) is not none { return none }
-
-  // A shaft that has ends but never rises could have been saved.
-  prove every shaft: Shaft {
-    if original.threading.has(shaft) { original.raises(shaft) }
-  } by {
-    if not original.raises(shaft) { idle_shaft_is_saved(original, shaft, @shafts) }
-  }
-
-  original.without_empty_lifts()
-}
-
-// Fits the draft to the loom's shafts and heddles, and leaves its treadles out of it.
-pub fn Loom.thread(self, original: Draft) -> Fitting {
-  claim terminates
-  claim never panics except ["deep recursion", prelude.Slice.sum, uneven_search.running_totals]
-  claim @is_best_threading(original, result)
-
-  reduced = reduction.reduce(original)
-  fewest_shafts = reduced.highest_shaft()
-  if fewest_shafts > @shafts {
-    return Fitting { verdict: :too_few_shafts, draft: reduced, fewest_shafts }
-  }
-
-  // If no shaft can be saved, and her own threading will do, she needn't rethread.
-  if @as_threaded(original, fewest_shafts) is some(hers) {
-    return Fitting { verdict: :fits, draft: hers, fewest_shafts }
-  }
-
-  prove fewest_shafts == shafts_taken(reduced.threading, @shafts) by {
-    prove reduced.fits_on(shafts_taken(reduced.threading, @shafts))
-  }
-
-  loads = reduced.loads()
-  prove every index, load in loads { reduced.threading.has(index + 1) and load >= 1 }
-  shared = match @heddles {
-    :plenty => return Fitting { verdict: :fits, draft: reduced, fewest_shafts }
-    :on_each_shaft(heddles) => {
-      prove every other: Draft {
-        if same_cloth(original, other) and @can_weave(other) {
-          loads.sum(load => load.ceil_div(heddles)) <= shafts_taken(other.threading, @shafts)
-        }
-      } by {
-        counting_is_enough(other.threading, reduced.threading, loads, @shafts, heddles)
-      }
-
-      sharing.share_evenly(loads, @shafts, heddles)
-    }
-    :by_shaft(counts) => {
-      prove every other: Draft {
-        if same_cloth(original, other) and @can_weave(other) {
-          sharing.is_sharing(duties_of(other.threading, reduced.threading, counts), loads, counts)
-            and shafts_on_duty(duties_of(other.threading, reduced.threading, counts))
-              <= shafts_taken(other.threading, @shafts)
-        }
-      } by {
-        threading_is_a_sharing(other.threading, reduced.threading, loads, counts)
-      }
-
-      sharing.share_unevenly(loads, counts)
-    }
-  }
-
-  duties = shared else return Fitting { verdict: :too_few_heddles, draft: reduced, fewest_shafts }
-  spread = spreading.spread(reduced, duties)
-
-  // No threading takes fewer shafts than are on duty, so this one leaves none of them empty.
-  prove same_cloth(original, spread) and @can_weave(spread)
-  prove shafts_on_duty(duties) <= shafts_taken(spread.threading, @shafts)
-  prove fewest_shafts <= shafts_taken(spread.threading, @shafts)
-
-  // Nor need she rethread if spreading has taken back every shaft that was saved.
-  draft = @as_threaded(original, spread.shafts_used()) else spread
-  Fitting { verdict: :fits, draft, fewest_shafts }
 }

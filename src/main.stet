@@ -95,7 +95,7 @@ fn run(options: Options) -> u8 {
   // The page and the exit code report the fitting of that draft to her loom.
   claim before printout.write(hers, her_loom, shown, _) {
     (last Options.loom returned given and identical(given, her_loom))
-      and any Loom.fit(used, draft, _) returned answer {
+      and any Loom.fit(used, draft) returned answer {
         identical(used, her_loom) and identical(draft, hers) and identical(answer, shown)
       }
   }
@@ -113,7 +113,7 @@ fn run(options: Options) -> u8 {
 
   loom = options.loom()
   original = read_draft(options.draft)
-  fitting = with Notice = LoggedNotice {} { loom.fit(original, loom.thread(original)) }
+  fitting = with Notice = LoggedNotice {} { loom.fit(original) }
 
   // If the guild's process dies, the call to it panics.
   cloth = tasks.isolated(() => checked_cloth(original, fitting.draft)) catch tasks.StopReport(_) {

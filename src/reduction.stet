@@ -112,35 +112,44 @@ fn lift_for(draft: Draft, pick: Size, first_ends: [Size]) -> Set<Shaft> {
   lift
 }
 
+// No threading of the cloth takes fewer shafts, even if it leaves gaps and they aren't counted.
+pub spec fn has_fewest_shafts(reduced: Draft, draft: Draft) -> Bool {
+  every other: Draft {
+    every top: Place {
+      if same_cloth(draft, other) and other.fits_on(top) {
+        reduced.fits_on(shafts_taken(other.threading, top))
+      }
+    }
+  }
+}
+
+pub spec fn skips_no_shaft(reduced: Draft) -> Bool {
+  reduced.fits_on(reduced.threading.size) and every place in reduced.threading {
+    every shaft in 1..place { reduced.threading.has(shaft) }
+  }
+}
+
+// What the steps after `reduce` rely on. Any other threading of the cloth only splits these shafts.
+pub spec fn is_reduction_of(reduced: Draft, draft: Draft) -> Bool {
+  same_cloth(draft, reduced)
+    and reduced.has_no_slips()
+    and has_fewest_shafts(reduced, draft)
+    and skips_no_shaft(reduced)
+    and every other: Draft {
+      if same_cloth(draft, other) { refines(other.threading, reduced.threading) }
+    }
+}
+
 // Rethreads a draft onto the fewest shafts. They're numbered from 1, in the order that they first
 // appear in the threading.
 pub fn reduce(draft: Draft) -> Draft {
-  claim same_cloth(draft, result)
-  claim result.has_no_slips() and result.fits_on(result.threading.size)
+  claim is_reduction_of(result, draft)
   claim every place in result.threading {
     if place != no_shaft { needs_more_than(draft, place - 1) }
   }
 
-  // That's so even if the other threading leaves gaps, and only its shafts with ends are counted.
-  claim every other: Draft {
-    every top: Place {
-      if same_cloth(draft, other) and other.fits_on(top) {
-        result.fits_on(shafts_taken(other.threading, top))
-      }
-    }
-  }
-
-  // No number is skipped, and the lift plan only raises shafts that have ends.
-  claim every place in result.threading {
-    every shaft in 1..place { result.threading.has(shaft) }
-  }
-
   claim every lift in result.lifts {
     every shaft in lift { result.threading.has(shaft) }
-  }
-
-  claim every other: Draft {
-    if same_cloth(draft, other) { refines(other.threading, result.threading) }
   }
 
   partition = group_ends(draft)

@@ -63,6 +63,7 @@ pub fn Treadles.plan(self, draft: Draft) -> Footwork {
     if row.has(true) { @can_make(Ties { rows: tie_up }, row) }
   }
 
+  prove every row in rows { is_wide(tie_up, row.size) }
   presses = rows.map(row => press_for(row, tie_up) else panic("the tie-up makes every shed"))
   proof ties_have_presses(self, Ties { rows: tie_up }, presses, draft.lifts, rows, shafts)
   :presses(presses)
