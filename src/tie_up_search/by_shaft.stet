@@ -56,6 +56,9 @@ pub fn search(task: Task, edit effort: Effort, edit best: Answer?) {
   proved require task.bears_out(best)
   require can_do(task)
   claim terminates
+
+  // This adds up the sheds' picks, as `Task.offer` does, and no type keeps that sum in range. So
+  // `Slice.sum` stays: `stet prove` calls it needless, but can't prove the claim without it.
   claim never panics except ["deep recursion", prelude.Slice.sum]
   claim task.bears_out(best) and (effort.left is none) == (old effort.left is none)
   claim effort.is_spent() or task.is_settled_by(best)
@@ -164,6 +167,7 @@ fn ShaftSearch.explore(
 
   decreases chosen.count(each => each is none)
 
+  // Each choice takes about one step. Changing that weight can change which tie-up is printed.
   effort.spend(choices.sum(each => each.size))
   narrowed = @narrow(groups, choices, chosen, best) else return
   twins = @twins(chosen)
@@ -407,7 +411,9 @@ fn ShaftSearch.fewest_two_footed(self, groups: [Group], shaft: Size, choice: Cho
 inline fn ShaftSearch.most_alone(self, group: Group) -> Int {
   proved require is_below(group.sheds, @task.sheds.size)
   claim never panics
-  claim 0 <= result <= most_treadles << 56
+
+  // Each shed's picks are a Size, so the sum can't overflow, here or in the caller.
+  claim 0 <= result <= most_treadles * Size.largest()
   claim every ties: Ties {
     if @task.is_met_by(ties) and @holds(group, ties) { @alone_in(group.sheds, ties) <= result }
   }
@@ -427,7 +433,8 @@ inline fn ShaftSearch.most_alone(self, group: Group) -> Int {
   var left = group.sheds, picks = 0
   for done in 0..room {
     invariant done <= sheds.size and left.members() == sheds[done..]
-    invariant 0 <= picks <= done << 56 and picks == sheds[..done].sum(shed => @task.picks_of(shed))
+    invariant 0 <= picks <= done * Size.largest()
+    invariant picks == sheds[..done].sum(shed => @task.picks_of(shed))
 
     heaviest = left.pop_lowest() else break
     picks += @task.sheds[heaviest].picks
@@ -466,7 +473,7 @@ fn is_tidy(choice: Choice, twins: u64) -> Bool {
 // groups. One that's tied already has no choices.
 fn ShaftSearch.hardest_shaft(self, groups: [Group], choices: [List<Choice>], twins: u64) -> Size? {
   proved require choices.size == @task.shafts
-  claim never panics except [prelude.Slice.sum]
+  claim never panics
   claim if result is some(shaft) { shaft < choices.size and not choices[shaft].is_empty() }
   claim if result is none {
     every each in choices { each.is_empty() }

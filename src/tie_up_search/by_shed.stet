@@ -6,6 +6,10 @@ import ./tie_up_task { Answer, Pair, Task, is_no_worse, pair_for, swapped }
 
 part by_shed_proofs
 
+// Roughly how long one call of `explore` takes for each shed, in steps of effort. Changing it can
+// change which tie-up is printed, as effort.stet explains.
+const steps_per_shed = 30
+
 // For each shed, its treadles if they've been chosen.
 type Plan = List<Pair?>
 
@@ -40,7 +44,7 @@ fn explore(task: Task, edit plan: Plan, used: Size, edit effort: Effort, edit be
 
   decreases plan.count(chosen => chosen is none)
 
-  effort.spend(30 * task.sheds.size)
+  effort.spend(steps_per_shed * task.sheds.size)
   bounds = bounds_of(task, plan)
   if best is some(known) and fewest_two_footed(task, plan, bounds) >= known.two_footed { return }
   if separate_needs(task, plan, bounds, used).size > task.treadles - used { return }

@@ -13,6 +13,13 @@ part by_treadle_proofs
 
 pub const most_shafts = 8
 
+// A treadle is either tied to each shaft or not, so there are this many Lifts.
+const ways_to_tie = 1 << most_shafts
+
+// Roughly how long one round of `explore` takes for each candidate, in steps of effort. Changing it
+// can change which tie-up is printed, as effort.stet explains.
+const steps_per_candidate = 4
+
 // With fewer halves of a shed than this to spare, a dead end is near. It was found by timing.
 const little_slack = 10
 
@@ -82,8 +89,9 @@ fn TreadleSearch.new(task: Task) -> TreadleSearch {
   claim identical(result.task, task)
 
   lifts = task.sheds.map(shed => lift_of(shed.row))
-  exactly = List.filled_by(256, at => Bits.of(lifts.map(lift => lift == at)))
-  around = List.filled_by(256, at => Bits.of(lifts.map(lift => joined(Lift(at), lift) == lift)))
+  exactly = List.filled_by(ways_to_tie, at => Bits.of(lifts.map(lift => lift == at)))
+  around =
+    List.filled_by(ways_to_tie, at => Bits.of(lifts.map(lift => joined(Lift(at), lift) == lift)))
   TreadleSearch { task, lifts, exactly, around }
 }
 
@@ -121,7 +129,7 @@ fn TreadleSearch.first_start(self) -> Start {
     makes: @exactly[@lifts[at]],
   })
 
-  all = List.filled_by(256, at => Lift(at))
+  all = List.filled_by(ways_to_tie, at => Lift(at))
   others = all
     .filter(lift => not @lifts.has(lift))
     .map(lift => Candidate { lift, picks: 0, makes: @exactly[lift] })
@@ -161,7 +169,7 @@ fn TreadleSearch.explore(self, take start: Start, edit effort: Effort, edit best
 
     decreases start.open.size
 
-    effort.spend(4 * start.open.size)
+    effort.spend(steps_per_candidate * start.open.size)
     slack = @slack(start, best)
     if slack < 0 { return }
     if start.tied.size == @task.treadles or start.open.is_empty() {

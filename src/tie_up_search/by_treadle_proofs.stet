@@ -13,7 +13,7 @@ spec fn are_lifts(lifts: [Lift], task: Task) -> Bool {
 }
 
 spec fn are_tables(exactly: [Bits], around: [Bits], lifts: [Lift]) -> Bool {
-  exactly.size == 256 and around.size == 256 and every key: Lift {
+  exactly.size == ways_to_tie and around.size == ways_to_tie and every key: Lift {
     every shed, lift in lifts {
       exactly[key].holds(shed) == (lift == key)
         and around[key].holds(shed) == (joined(key, lift) == lift)
@@ -69,10 +69,11 @@ spec fn TreadleSearch.is_widest(self, rival: [Lift]) -> Bool {
   }
 }
 
-// What's been worked out from the treadles that are tied is right.
+// What's been worked out from the treadles that are tied is right. Each of them takes one shed's
+// picks, which are a Size, off `two_footed`, so its lower bound shows that it can't overflow.
 spec fn TreadleSearch.is_sound(self, start: Start) -> Bool {
   start.tied.size <= @task.treadles
-    and start.two_footed >= -(start.tied.size << 56)
+    and start.two_footed >= -start.tied.size * Size.largest()
     and (every shed in 0..capacity {
       start.unmade.holds(shed) == (shed < @lifts.size and not can_make(start.tied, @lifts[shed]))
     })
@@ -215,7 +216,7 @@ proof fn narrow_can_widen(
 proof fn widest_will_do(state: TreadleSearch, rival: List<Lift>, best: Answer?) {
   require every other: List<Lift> { not (state.is_widest(other) and state.beats(other, best)) }
   claim not state.beats(rival, best)
-  decreases rival.sum(lift => 255 - Int(lift))
+  decreases rival.sum(lift => ways_to_tie - 1 - Int(lift))
 
   if not state.beats(rival, best) { return }
   prove every narrow: Lift {
@@ -243,7 +244,8 @@ proof fn widening_is_as_good(
 
   spec after = widened(rival, narrow, wider)
   claim state.beats(after, best)
-  claim after.sum(lift => 255 - Int(lift)) < rival.sum(lift => 255 - Int(lift))
+  claim after.sum(lift => ways_to_tie - 1 - Int(lift))
+    < rival.sum(lift => ways_to_tie - 1 - Int(lift))
 
   joining_is_a_union()
   prove after.has(wider) and every lift in rival { lift == narrow or after.has(lift) }
@@ -285,7 +287,7 @@ spec fn TreadleSearch.rival_of(self, ties: Ties) -> [Lift] {
 }
 
 proof fn joined_by_shaft(one: Lift, other: Lift, lift: Lift) {
-  claim (joined(one, other) == lift) == every shaft in 0..8 {
+  claim (joined(one, other) == lift) == every shaft in 0..most_shafts {
     has_bit(lift, shaft) == (has_bit(one, shaft) or has_bit(other, shaft))
   }
 }

@@ -17,7 +17,8 @@ const few_extra_sheds = 6
 const quick_shafts = 8
 const quick_treadles = 10
 
-// This is long enough for the search by shed to finish most drafts.
+// This is long enough for the search by shed to finish most drafts. Changing it can change
+// which tie-up is printed, as effort.stet explains.
 const first_turn = 50_000_000
 
 type Method = by_shed | by_treadle | by_shaft

@@ -1,10 +1,11 @@
 // Keeps the largest sums that can be made from a few of some values.
 
-// `sums[n]` is the largest sum of up to n of the values so far.
+// `sums[n]` is the largest sum of up to n of the values so far. Each value is a Size, so
+// the claim shows that no sum overflows.
 pub type Totals { pub readonly sums: List<Int> }
-  claim @sums.size <= 128 and every n, sum in @sums { 0 <= sum <= n << 56 }
+  claim @sums.size <= 128 and every n, sum in @sums { 0 <= sum <= n * Size.largest() }
 
-// A sum of 128 values could overflow.
+// A Size goes up to 2^56, so a sum of 128 values could overflow an Int.
 pub fn Totals.new(most: Size) -> Totals {
   proved require most < 128
   claim result.sums.size == most + 1 and result.covers(0, 0)
