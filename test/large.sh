@@ -2,6 +2,7 @@
 # Runs the built program, $PROGRAM, on a draft of 2,000 ends and 2,000 picks. Its 32 shafts rise in
 # pairs, so 16 would do, but 8 of those have too many ends for 130 heddles.
 set -eu
+. "$(dirname "$0")/helpers.sh"
 
 awk 'BEGIN {
   for (end = 0; end < 2000; end++) print "threading:", end < 1600 ? end % 32 + 1 : end % 8 + 1
@@ -14,11 +15,14 @@ awk 'BEGIN {
 
 "$PROGRAM" draft --shafts 16 > reduced
 grep -qF 'It fits, on 16 shafts.' reduced
-sed -n '/^Cloth/,$p' reduced > cloth
+picture_on < reduced > cloth
 test "$(grep -c '█\|·' cloth)" -eq $((34 * 2000 + 1))  # 34 panels, and the heading
 
+# Prints a line for each end of a page's threading.
+ends_on() { sed -n 's/^threading:\(.*\)#.*/\1/p' | tr -s ' ' '\n' | grep .; }
+
 join_panels() {
-  sed -n '/^Cloth/,$p' |
+  picture_on |
     awk '/^ *[0-9]+ / { row[$1] = row[$1] $2 } END { for (p = 1; p in row; p++) print row[p] }'
 }
 
@@ -42,12 +46,11 @@ grep -qF 'It fits, on 20 shafts' uneven
 for page in even uneven; do
   # The table of heddles counts the threading that's printed below it.
   sed -n '/^Shaft/,/^$/p' "$page" | awk '$2 + 0 > 0 { print $1, $2 }' > table
-  sed -n 's/^threading:\(.*\)#.*/\1/p' "$page" | tr -s ' ' '\n' | grep . | sort -n | uniq -c |
-    awk '{ print $2, $1 }' | cmp - table
+  ends_on < "$page" | sort -n | uniq -c | awk '{ print $2, $1 }' | cmp - table
 
   # The draft that's printed can be read again, and gives the same picture.
-  grep -E '^(threading|liftplan):' "$page" | "$PROGRAM" --shafts 16 > again
-  sed -n '/^Cloth/,$p' again | cmp - cloth
+  draft_on < "$page" | "$PROGRAM" --shafts 16 > again
+  picture_on < again | cmp - cloth
 done
 
 # With a floating selvage on each side and a mistyped end, the rest of the cloth stays as it was.
@@ -57,7 +60,7 @@ test "$(grep '^Check' warned)" = 'Check your draft: shaft 99 has ends but never 
 sed 's/.*/|&·|/' joined > edged_cloth
 join_panels < warned | cmp - edged_cloth
 
-grep -E '^(threading|liftplan):' warned | "$PROGRAM" --shafts 16 > again
+draft_on < warned | "$PROGRAM" --shafts 16 > again
 test "$(grep -c '^Check' again)" -eq 0
 join_panels < again | cmp - edged_cloth
 
@@ -67,5 +70,5 @@ $1 == "liftplan:" { split($2, lift, "+"); print $1, 2 * lift[1] "+" 2 * lift[3] 
 "$PROGRAM" skipping --shafts 32 --heddles 150 > kept
 grep -qF 'It fits, on 16 shafts.' kept
 sed -n 's/^threading: //p' skipping > hers
-sed -n 's/^threading:\(.*\)#.*/\1/p' kept | tr -s ' ' '\n' | grep . | cmp - hers
+ends_on < kept | cmp - hers
 join_panels < kept | cmp - joined

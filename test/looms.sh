@@ -3,13 +3,11 @@
 # drafts that nearly fill them. Each has to get its answer in seconds. That the answer is right is
 # proved, but how long it takes isn't. The looms are the same on every run.
 set -eu
+. "$(dirname "$0")/helpers.sh"
 
 # Each line is a loom's shafts, their heddles, and the ends on each of the draft's shafts.
-awk '
-function between(low, high) {
-  seed = seed * 16807 % 2147483647
-  return low + seed % (high - low + 1)
-}
+awk_with_random '
+function between(low, high) { return low + below(high - low + 1) }
 
 # Each shaft has from `low` to `high` bundles of heddles.
 function make_loom(shafts, low, high, bundle,   at, heddles, count, total, loads, ends, is_even, share, shares) {
@@ -49,16 +47,8 @@ while read -r shafts heddles loads; do
     printf 'threading: %s x%s\nliftplan: %s\n' "$shaft" "$ends" "$shaft"
   done > draft
 
-  code=0
-  timeout 20 "$PROGRAM" draft --shafts "$shafts" --heddles "$heddles" > page || code=$?
-  case "$code $(head -n 1 page)" in
-    "0 It fits, on "*) echo fits ;;
-    "1 It won't fit: "*"too few heddles"*) echo refused ;;
-    *)
-      echo "no answer in 20 s (exit code $code) for the loads $loads on the heddles $heddles" >&2
-      exit 1
-      ;;
-  esac
+  answer_within 20 '*too few heddles' "the loads $loads on the heddles $heddles" \
+    --shafts "$shafts" --heddles "$heddles"
 done < looms > answers
 
 # The drafts are near the edge of what fits, which is where the search is hard.

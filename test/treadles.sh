@@ -3,10 +3,11 @@
 # and 10 treadles. Each has to get its answer in seconds. The hardest are those whose sheds each raise
 # about six shafts, since there are so many ways to make them. The drafts are the same on every run.
 set -eu
+. "$(dirname "$0")/helpers.sh"
 
 # Writes a draft with $1 different sheds, each of which raises from $2 to $3 shafts.
 make_draft() {
-  awk -v sheds="$1" -v low="$2" -v high="$3" 'BEGIN {
+  awk_with_random 'BEGIN {
     for (bits = 1; bits < 256; bits++) {
       lift = ""
       for (shaft = 1; shaft <= 8; shaft++) if (int(bits / 2 ^ (shaft - 1)) % 2) lift = lift "+" shaft
@@ -15,37 +16,26 @@ make_draft() {
 
     seed = sheds
     for (at = 0; at < sheds; at++) {
-      seed = seed * 16807 % 2147483647
-      other = seed % count
+      other = below(count)
       chosen[at] = pool[other]
       pool[other] = pool[--count]
     }
 
     print "threading: 1 2 3 4 5 6 7 8 x250"
     for (pick = 0; pick < 2000; pick++) print "liftplan:", chosen[pick % sheds]
-  }'
+  }' -v sheds="$1" -v low="$2" -v high="$3"
 }
-
-picture() { sed -n '/^Cloth/,$p'; }
 
 for kind in '10 1 8' '12 6 6' '16 6 6' '17 6 6' '22 6 6' '28 6 6' '37 6 8' '36 1 2' '14 4 4' \
     '18 5 6' '25 5 5' '55 5 7' '255 1 8'; do
   make_draft $kind > draft
-  code=0
-  timeout 20 "$PROGRAM" draft --shafts 8 --treadles 10 > page || code=$?
-  case "$code $(head -n 1 page)" in
-    "0 It fits, on "*) echo fits ;;
-    "1 It won't fit: there are too few treadles for its ${kind%% *} different sheds"*) echo refused ;;
-    *)
-      echo "no answer in 20 s (exit code $code) for the sheds $kind" >&2
-      exit 1
-      ;;
-  esac
+  answer_within 20 "there are too few treadles for its ${kind%% *} different sheds" \
+    "the sheds $kind" --shafts 8 --treadles 10
 
   # The draft that's printed, read back in, gives the original's picture and no warning.
-  "$PROGRAM" draft --shafts 8 | picture > cloth
-  grep -E '^(threading|liftplan|tieup|treadling):' page | "$PROGRAM" --shafts 8 > again
-  picture < again | cmp - cloth >&2
+  "$PROGRAM" draft --shafts 8 | picture_on > cloth
+  draft_on < page | "$PROGRAM" --shafts 8 > again
+  picture_on < again | cmp - cloth >&2
   test "$(grep -c '^Check' again)" -eq 0
   test "$(grep -c '^tieup:' page)" -le 10
 done > answers

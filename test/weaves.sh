@@ -2,18 +2,12 @@
 # Runs the built program, $PROGRAM, on standard weaves, for a loom of 8 shafts and 11 to 14 treadles.
 # Each has to get its answer in seconds.
 set -eu
+. "$(dirname "$0")/helpers.sh"
 
 # Fits the file `draft`, whose name is $1, to $2 treadles, and saves what's printed in `page`.
 fit() {
-  code=0
-  timeout 30 "$PROGRAM" draft --shafts 8 --treadles "$2" > page 2> err || code=$?
-  case "$code $(head -n 1 page)" in
-    "0 It fits, on "* | "1 It won't fit: there are too few treadles"*) ;;
-    *)
-      echo "no answer in 30 s (exit code $code) for $1 on $2 treadles" >&2
-      exit 1
-      ;;
-  esac
+  answer_within 30 'there are too few treadles' "$1 on $2 treadles" \
+    --shafts 8 --treadles "$2" > /dev/null
 }
 
 cat > draft <<END
@@ -51,8 +45,7 @@ turned_over() { "$@" | tr 01 10; }
 
 # Makes up $1 picks, each of which presses two of 14 made-up treadles.
 made_up() {
-  awk -v picks="$1" 'function below(n) { seed = seed * 16807 % 2147483647; return seed % n }
-  BEGIN {
+  awk_with_random 'BEGIN {
     seed = picks
     for (at = 0; at < 14 * 8; at++) tied[at] = below(3) == 0
     while (picks > 0) {
@@ -60,7 +53,7 @@ made_up() {
       for (at = 0; at < 8; at++) pick = pick (tied[one + at] || tied[other + at])
       if (pick ~ /1/) { print pick; picks-- }
     }
-  }'
+  }' -v picks="$1"
 }
 
 ones='100000 010000 001000 000100 000010 000001'
