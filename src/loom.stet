@@ -310,14 +310,8 @@ fn as_treadled(draft: Draft, treadling: Treadling) -> Draft {
   Draft { ..draft, lifts }
 }
 
-// Says why she has to rethread, if that saves her no shaft.
-pub fn Loom.why_renumbered(self, original: Draft, fitting: Fitting) -> Obstacle? {
-  saves_none = fitting.verdict is :fits and fitting.draft.shafts_used() == original.shafts_used()
-  if saves_none { @obstacle_to(original) } else { none }
-}
-
 // Returns none if the loom has the shafts and the heddles for the draft, just as it's numbered.
-fn Loom.obstacle_to(self, draft: Draft) -> Obstacle? {
+pub fn Loom.obstacle_to(self, draft: Draft) -> Obstacle? {
   claim never panics
   claim (result is none) == @can_weave(draft)
   claim if result is some(:missing(shaft)) { @is_first_at_fault(draft, shaft) and shaft > @shafts }

@@ -40,7 +40,7 @@ fn reason(obstacle: Obstacle) -> Text {
 
 fn verdict(original: Draft, loom: Loom, fitting: Fitting) -> Text {
   fewest = shafts(fitting.fewest_shafts)
-  used = fitting.draft.shafts_used()
+  (used, hers) = (fitting.draft.shafts_used(), original.shafts_used())
   headline = match fitting.verdict {
     :fits if used == fitting.fewest_shafts => "It fits, on {fewest}."
     :fits => "It fits, on {shafts(used)}: {fitting.fewest_shafts} for the cloth, and {used - fitting.fewest_shafts} more to have enough heddles."
@@ -56,9 +56,11 @@ fn verdict(original: Draft, loom: Loom, fitting: Fitting) -> Text {
     text += "Picks that take two feet: {treadling.two_footed_picks()} of {treadling.presses.size}.\n"
   }
 
-  text += "The original uses {shafts(original.shafts_used())}, and your loom has {loom.shafts}.\n"
+  text += "The original uses {shafts(hers)}, and your loom has {loom.shafts}.\n"
   text += warnings(original)
-  if loom.why_renumbered(original, fitting) is some(obstacle) {
+
+  // If rethreading saves her no shaft, she's told why she has to.
+  if fitting.verdict is :fits and used == hers and loom.obstacle_to(original) is some(obstacle) {
     text += "Your numbers can't be kept: {reason(obstacle)}.\n"
   }
 
