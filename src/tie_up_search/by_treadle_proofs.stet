@@ -127,7 +127,6 @@ proof fn all_follow_at_first(state: TreadleSearch, rival: [Lift], start: Start) 
 
   pigeonhole(start.open.filter(each => rival.has(each.lift)), each => each.lift, rival)
   sheds = start.open[..state.lifts.size]
-  prove state.cost(rival) == sheds.sum(each => if rival.has(each.lift) { 0 } else { each.picks })
   prove start.two_footed - picks_taken(rival, sheds) == state.cost(rival)
 }
 
