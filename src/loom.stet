@@ -1,5 +1,6 @@
-// Decides whether a draft fits a weaver's loom, and how.
-import cost
+// Decides whether a draft fits a weaver's loom, and how. `prepare` reduces the draft and chooses a
+// threading, and `fit` ties up any treadles and gives the verdict. They're two calls so that she
+// can be told in between that the search for a tie-up may take long.
 import ./draft { Count, Draft, Place, Shaft, needs_more_than, no_shaft, same_cloth, shafts_taken }
 import ./reduction { is_reduction_of }
 import ./heddles/fewest_shafts_proofs {
@@ -7,7 +8,7 @@ import ./heddles/fewest_shafts_proofs {
 }
 import ./heddles/sharing
 import ./heddles/spreading { HeddleCount, shafts_on_duty }
-import ./treadles/choose_presses { Treadles }
+import ./treadles/choose_presses { Shedding, Treadles }
 import ./treadles/tie_up_and_treadling as tied { Treadling, can_give, two_footed }
 
 pub type Heddles = plenty | on_each_shaft(Count) | by_shaft(List<HeddleCount>)
@@ -20,6 +21,13 @@ pub type Verdict = fits | too_few_shafts | too_few_heddles | too_few_treadles(sh
 
 // Why the loom can't take the ends that a draft has on one of its shafts.
 pub type Obstacle = missing(shaft: Shaft) | crowded(shaft: Shaft, ends: Int, heddles: Int)
+
+// What's worked out before any search for a tie-up.
+pub type Groundwork {
+  reduced: Draft,       // her cloth on its fewest shafts
+  threaded: Draft?,     // her cloth on this loom, unless it has too few shafts or heddles
+  shedding: Shedding?,  // the reduced draft's, if there are treadles to tie up
+}
 
 // The new draft. If it doesn't fit, it's on the fewest shafts that any loom would need.
 pub data Fitting {
@@ -82,14 +90,72 @@ spec fn Loom.is_ready_to_weave(self, original: Draft, draft: Draft) -> Bool {
     and draft.lifts_within(@shafts)
 }
 
-// Fits her draft to the loom, in three steps: it reduces the draft, chooses a threading for her
-// shafts and heddles, and ties up any treadles. Its claims are the promises that she can rely on.
-pub fn Loom.fit(self, original: Draft) -> Fitting {
-  // She always gets an answer, unless the stack runs out or a sum overflows. That would take far
-  // more shafts or treadles than any loom has. The claim about waiting is for the `Notice` port.
+// If the loom can weave any threading of her cloth, there's one here, and none takes fewer shafts.
+spec fn Loom.is_on_fewest_shafts(self, original: Draft, threaded: Draft?) -> Bool {
+  (if threaded is some(draft) { @is_ready_to_weave(original, draft) }) and every other: Draft {
+    if same_cloth(original, other) and @can_weave(other) {
+      threaded is some(draft) and draft.shafts_used() <= shafts_taken(other.threading, @shafts)
+    }
+  }
+}
+
+// Her ends stay where they are, unless the loom can't weave them there or moving saves a shaft.
+spec fn Loom.only_moves_for_cause(self, original: Draft, draft: Draft) -> Bool {
+  draft.threading == original.threading
+    or not @can_weave(original)
+    or shafts_taken(draft.threading, @shafts) < shafts_taken(original.threading, @shafts)
+}
+
+// With plenty of heddles, the draft is on shafts 1 to `fewest`, unless it has her own numbers.
+spec fn Loom.has_only_her_gaps(self, original: Draft, draft: Draft, fewest: Int) -> Bool {
+  @heddles is not :plenty or @can_keep(original, fewest) or draft.fits_on(fewest)
+}
+
+// Each part of the groundwork is what its own step claims.
+spec fn Loom.is_groundwork_for(self, original: Draft, groundwork: Groundwork) -> Bool {
+  Groundwork { reduced, threaded, shedding } = groundwork
+  is_reduction_of(reduced, original)
+    and @is_on_fewest_shafts(original, threaded)
+    and if threaded is some(draft) {
+      @only_moves_for_cause(original, draft)
+        and @has_only_her_gaps(original, draft, reduced.highest_shaft())
+        and (@treadles is none or shedding is some(listed) and listed.stands_for(reduced.lifts))
+    }
+}
+
+// Does all the work that comes before the search for a tie-up.
+pub fn Loom.prepare(self, original: Draft) -> Groundwork {
   claim terminates
-  claim cost.wait_time() <= 0s
   claim never panics except ["deep recursion", prelude.Slice.sum, uneven_search.running_totals]
+  claim @is_groundwork_for(original, result)
+
+  reduced = reduction.reduce(original)
+  threaded = if reduced.highest_shaft() <= @shafts {
+    @choose_threading(original, reduced)
+  } else {
+    none
+  }
+
+  // Spreading makes no difference to the treadles, and their search is quicker without it.
+  shedding = if threaded is none or @treadles is none { none } else { Shedding.of(reduced) }
+  Groundwork { reduced, threaded, shedding }
+}
+
+// Says whether `fit` will come to a search for a tie-up that isn't known to be quick.
+pub fn Loom.may_take_long(self, groundwork: Groundwork) -> Bool {
+  @treadles is some(treadles)
+    and groundwork.shedding is some(shedding)
+    and treadles.may_take_long(shedding)
+}
+
+// The claims here are the promises to the weaver, and cover the work of both calls.
+pub fn Loom.fit(self, original: Draft, groundwork: Groundwork) -> Fitting {
+  proved require @is_groundwork_for(original, groundwork)
+
+  // She always gets an answer, unless the stack runs out or a sum overflows. That would take far
+  // more shafts or treadles than any loom has.
+  claim terminates
+  claim never panics except ["deep recursion", prelude.Slice.sum]
 
   // Whether or not it fits, the new draft has her cloth, and nothing to warn of.
   claim same_cloth(original, result.draft)
@@ -152,34 +218,29 @@ pub fn Loom.fit(self, original: Draft) -> Fitting {
     }
   }
 
-  // With plenty of heddles, only her own numbers can leave gaps.
-  claim if @heddles is :plenty and not @can_keep(original, result.fewest_shafts) {
-    result.draft.fits_on(result.fewest_shafts)
-  }
-
   // She's only asked to rethread if her loom can't weave hers, or that takes fewer shafts.
-  claim if result.verdict is :fits and result.draft.threading != original.threading {
-    not @can_weave(original)
-      or shafts_taken(result.draft.threading, @shafts) < shafts_taken(original.threading, @shafts)
-  }
+  claim if result.verdict is :fits { @only_moves_for_cause(original, result.draft) }
+
+  // With plenty of heddles, only her own numbers can leave a gap.
+  claim @has_only_her_gaps(original, result.draft, result.fewest_shafts)
 
   // Tying up the treadles never changes the threading.
   claim if result.verdict is :fits {
-    @choose_threading(original, reduction.reduce(original)) is some(threaded)
-      and result.draft.threading == threaded.threading
+    groundwork.threaded is some(threaded) and result.draft.threading == threaded.threading
   }
 
-  reduced = reduction.reduce(original)
+  reduced = groundwork.reduced
   fewest_shafts = reduced.highest_shaft()
   if fewest_shafts > @shafts {
     return Fitting { verdict: :too_few_shafts, draft: reduced, fewest_shafts }
   }
 
-  threaded = @choose_threading(original, reduced)
+  threaded = groundwork.threaded
     else return Fitting { verdict: :too_few_heddles, draft: reduced, fewest_shafts }
   treadles = @treadles else return Fitting { verdict: :fits, draft: threaded, fewest_shafts }
+  shedding = groundwork.shedding else panic("`prepare` lists the sheds if there are treadles")
 
-  // Spreading makes no difference to the treadles, and the search is quicker without it.
+  // Presses that suit one threading of the cloth suit any other.
   prove every other: Draft {
     every rival: Treadling {
       if @can_treadle(original, other, rival) {
@@ -191,7 +252,7 @@ pub fn Loom.fit(self, original: Draft) -> Fitting {
     tied.any_threading_will_do(rival.presses, other, reduced)
   }
 
-  match treadles.plan(reduced) {
+  match treadles.plan(reduced, shedding) {
     :too_many_sheds(sheds) => Fitting {
       verdict: :too_few_treadles(sheds),
       draft: reduced,
@@ -209,15 +270,10 @@ pub fn Loom.fit(self, original: Draft) -> Fitting {
 // none if the loom has too few heddles for any.
 fn Loom.choose_threading(self, original: Draft, reduced: Draft) -> Draft? {
   proved require is_reduction_of(reduced, original), reduced.fits_on(@shafts)
-  claim if result is some(draft) { @is_ready_to_weave(original, draft) }
-  claim if @heddles is :plenty and result is some(draft) {
-    draft.threading == reduced.threading or @can_keep(original, reduced.highest_shaft())
-  }
-
-  claim every other: Draft {
-    if same_cloth(original, other) and @can_weave(other) {
-      result is some(draft) and draft.shafts_used() <= shafts_taken(other.threading, @shafts)
-    }
+  claim @is_on_fewest_shafts(original, result)
+  claim if result is some(draft) {
+    @only_moves_for_cause(original, draft)
+      and @has_only_her_gaps(original, draft, reduced.highest_shaft())
   }
 
   if @obstacle_to(original) is not none { return @rethread(original, reduced) }
@@ -243,13 +299,8 @@ fn Loom.choose_threading(self, original: Draft, reduced: Draft) -> Draft? {
 // Moves the reduced draft onto as few of the loom's shafts as will give every end a heddle.
 fn Loom.rethread(self, original: Draft, reduced: Draft) -> Draft? {
   proved require is_reduction_of(reduced, original), reduced.fits_on(@shafts)
-  claim if result is some(draft) { @is_ready_to_weave(original, draft) }
+  claim @is_on_fewest_shafts(original, result)
   claim if @heddles is :plenty { result is some(draft) and identical(draft, reduced) }
-  claim every other: Draft {
-    if same_cloth(original, other) and @can_weave(other) {
-      result is some(draft) and draft.shafts_used() <= shafts_taken(other.threading, @shafts)
-    }
-  }
 
   loads = reduced.loads()
   prove every index, load in loads { reduced.threading.has(index + 1) and load >= 1 }

@@ -3,6 +3,8 @@ import ./draft { Place }
 import ./guild { Guild }
 import ./made_up { disguised, draft_of }
 
+fn Loom.fitting_for(self, draft: Draft) -> Fitting { @fit(draft, @prepare(draft)) }
+
 // Lists the heddles on each shaft. No shaft could use more than one for each end.
 fn heddle_list(loom: Loom, ends: Size) -> List<Int> {
   match loom.heddles {
@@ -51,14 +53,14 @@ fn expect_numbering(draft: Draft, loom: Loom, fitting: Fitting) {
       and has_room(heddle_list(loom, draft.threading.size), draft.threading) {
     expect fitting.draft.threading == draft.threading
   } else {
-    expect fitting == loom.fit(reduction.reduce(draft))
+    expect fitting == loom.fitting_for(reduction.reduce(draft))
   }
 }
 
 fn expect_best_fit(draft: Draft, loom: Loom) {
   cloth = Guild.drawdown(draft)
   heddles = heddle_list(loom, draft.threading.size)
-  fitting = loom.fit(draft)
+  fitting = loom.fitting_for(draft)
   expect Guild.drawdown(fitting.draft) == cloth
   expect fitting.fewest_shafts == Guild.reduce(draft).shafts_used()
 
@@ -130,7 +132,7 @@ test "with few heddles to spare, it does as well as trying every threading" (see
 
 test "a crowded shaft takes turns with a spare one, which rises with it" {
   draft = draft_of([1, 1, 2, 1, 1, 0, 1], [[1], [2]])
-  fitting = Loom { shafts: 8, heddles: :on_each_shaft(3) }.fit(draft)
+  fitting = Loom { shafts: 8, heddles: :on_each_shaft(3) }.fitting_for(draft)
   expect fitting == Fitting {
     verdict: :fits,
     draft: draft_of([1, 3, 2, 1, 3, 0, 1], [[1, 3], [2]]),
@@ -140,25 +142,26 @@ test "a crowded shaft takes turns with a spare one, which rises with it" {
 
 test "a shaft drops out of the turns when it's full" {
   draft = draft_of([1, 1, 1, 1, 1, 1, 1], [[1]])
-  expect Loom { shafts: 3, heddles: :by_shaft([2, 1, 4]) }.fit(draft).draft
+  expect Loom { shafts: 3, heddles: :by_shaft([2, 1, 4]) }.fitting_for(draft).draft
     == draft_of([1, 2, 3, 1, 3, 3, 3], [[1, 2, 3]])
 }
 
 test "a cloth in which no end rises needs no shaft and no heddle" {
   heddles: Heddles = each(:plenty, :on_each_shaft(1), :by_shaft([0, 0]))
-  expect Loom { shafts: 2, heddles }.fit(draft_of([1, 2, 0], [[3]]))
+  expect Loom { shafts: 2, heddles }.fitting_for(draft_of([1, 2, 0], [[3]]))
     == Fitting { verdict: :fits, draft: draft_of([0, 0, 0], [[]]), fewest_shafts: 0 }
 }
 
 test "a shaft that's exactly full isn't spread" {
   draft = draft_of([1, 1, 1], [[1]])
-  expect Loom { shafts: 2, heddles: :on_each_shaft(3) }.fit(draft).draft == draft
+  expect Loom { shafts: 2, heddles: :on_each_shaft(3) }.fitting_for(draft).draft == draft
 }
 
 test "a loom can be as large as she likes" {
   draft = draft_of([1, 2], [[1], [2]])
   most = Int.max_value()
-  expect Loom { shafts: most, heddles: :on_each_shaft(each(1, most)) }.fit(draft).draft == draft
+  expect Loom { shafts: most, heddles: :on_each_shaft(each(1, most)) }.fitting_for(draft).draft
+    == draft
 }
 
 test "her numbers aren't kept on a shaft or a heddle that she doesn't have" {
@@ -169,18 +172,18 @@ test "her numbers aren't kept on a shaft or a heddle that she doesn't have" {
     Loom { shafts: 3, heddles: :by_shaft([2, 2, 2]) },
     Loom { shafts: 4, heddles: :by_shaft([2, 2, 2, 1]) },
   )
-  expect loom.fit(draft)
+  expect loom.fitting_for(draft)
     == Fitting { verdict: :fits, draft: draft_of([1, 2, 1], [[1], [2]]), fewest_shafts: 2 }
 
   // Shaft 2 has no heddles, so the draft moves to the shafts that have.
-  expect Loom { shafts: 4, heddles: :by_shaft([0, 0, 2, 2]) }.fit(draft).draft
+  expect Loom { shafts: 4, heddles: :by_shaft([0, 0, 2, 2]) }.fitting_for(draft).draft
     == draft_of([4, 3, 4], [[4], [3]])
 }
 
 test "with her numbers kept, a shaft that has no ends doesn't rise" {
   draft = draft_of([3, 1], [[3, 2], [1, 9], [2]])
   treadles: Treadles? = each(none, Treadles { count: 2, feet: 1 })
-  expect Loom { shafts: 3, heddles: :plenty, treadles }.fit(draft).draft
+  expect Loom { shafts: 3, heddles: :plenty, treadles }.fitting_for(draft).draft
     == draft_of([3, 1], [[3], [1], []])
 }
 
@@ -188,6 +191,6 @@ test "her numbers can be as large as she likes" {
   most = Int.max_value()
   draft = draft_of([most, 1], [[most], [1]])
   heddles: Heddles = each(:plenty, :on_each_shaft(1))
-  expect Loom { shafts: most, heddles }.fit(draft).draft == draft
-  expect Loom { shafts: 2, heddles }.fit(draft).draft == draft_of([1, 2], [[1], [2]])
+  expect Loom { shafts: most, heddles }.fitting_for(draft).draft == draft
+  expect Loom { shafts: 2, heddles }.fitting_for(draft).draft == draft_of([1, 2], [[1], [2]])
 }

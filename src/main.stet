@@ -11,7 +11,6 @@ import ./loom { Heddles, Loom }
 import ./notation
 import ./printout
 import ./heddles/spreading { HeddleCount }
-import ./tie_up_search/choose_method { Notice }
 import ./treadles/choose_presses { Feet, Treadles }
 
 // Rethreads a weaving draft onto the fewest shafts that give the same cloth.
@@ -72,16 +71,6 @@ fn checked_cloth(original: Draft, rethreaded: Draft) -> Drawdown {
   cloth
 }
 
-type LoggedNotice {}
-
-LoggedNotice is Notice {
-  fn search_may_take_long(self) {
-    Log.line(
-      "rethread: finding the best tie-up may take long. Leave out --treadles to get a lift plan."
-    )
-  }
-}
-
 fn run(options: Options) -> u8 {
   // The page's picture is what the guild's code drew from her draft, and from the new one too.
   claim before printout.write(hers, _, shown, drawn) {
@@ -95,7 +84,7 @@ fn run(options: Options) -> u8 {
   // The page and the exit code report the fitting of that draft to her loom.
   claim before printout.write(hers, her_loom, shown, _) {
     (last Options.loom returned given and identical(given, her_loom))
-      and any Loom.fit(used, draft) returned answer {
+      and any Loom.fit(used, draft, _) returned answer {
         identical(used, her_loom) and identical(draft, hers) and identical(answer, shown)
       }
   }
@@ -113,7 +102,14 @@ fn run(options: Options) -> u8 {
 
   loom = options.loom()
   original = read_draft(options.draft)
-  fitting = with Notice = LoggedNotice {} { loom.fit(original) }
+  groundwork = loom.prepare(original)
+  if loom.may_take_long(groundwork) {
+    Log.line(
+      "rethread: finding the best tie-up may take long. Leave out --treadles to get a lift plan."
+    )
+  }
+
+  fitting = loom.fit(original, groundwork)
 
   // If the guild's process dies, the call to it panics.
   cloth = tasks.isolated(() => checked_cloth(original, fitting.draft)) catch tasks.StopReport(_) {

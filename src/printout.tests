@@ -95,7 +95,9 @@ test "the note about loose ends is only there if an end is loose" {
   expect threading(draft_of([1, place], [])).contains("never rises") == (place == 0)
 }
 
-fn verdict_on(loom: Loom, original: Draft) -> Text { verdict(original, loom, loom.fit(original)) }
+fn verdict_on(loom: Loom, original: Draft) -> Text {
+  verdict(original, loom, loom.fit(original, loom.prepare(original)))
+}
 
 test "the headline counts the shafts that have ends, and not the gaps between them" {
   original = draft_of([1, 2, 3, 4, 5, 5, 5], [[1, 2], [3, 4, 5]])

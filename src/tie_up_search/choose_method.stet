@@ -1,6 +1,5 @@
 // Chooses how to search for the best tie-up. Each search finds one, and each is far quicker than
 // the others on some drafts. Where it's hard to tell which, they take turns.
-import cost
 import ./by_shaft
 import ./by_shed
 import ./by_treadle
@@ -23,19 +22,15 @@ const first_turn = 50_000_000
 
 type Method = by_shed | by_treadle | by_shaft
 
-// How she's told, as a search starts. Since main answers it by writing to the log, a function that
-// leads here can only claim that it terminates if it also claims that it never waits.
-pub port Notice {
-  search_may_take_long()
+pub fn is_quick(shafts: Int, treadles: Int) -> Bool {
+  shafts <= quick_shafts and treadles <= quick_treadles
 }
 
 pub fn search(task: Task) -> Answer? {
   claim terminates
-  claim cost.wait_time() <= 0s
   claim never panics except ["deep recursion", prelude.Slice.sum]
   claim task.is_settled_by(result)
 
-  if task.shafts > quick_shafts or task.treadles > quick_treadles { Notice.search_may_take_long() }
   take_turns(task, methods_for(task), first_turn)
 }
 

@@ -1,10 +1,10 @@
 // Chooses the treadles that each pick presses, so that as few picks as possible take two feet.
-import cost
 import ../draft { Count, Draft, Shaft }
 import ../tie_up_search/choose_method
 import ../tie_up_search/tie_up_task { Task }
 import ./sheds {
-  Shed, TieUp, Ties, are_different, are_heaviest_first, different_sheds, is_wide, press_for, row_of,
+  Row, Shed, TieUp, Ties, are_different, are_heaviest_first, are_sheds_of, different_sheds, is_wide,
+  press_for, row_of,
 }
 import ./tie_up_and_treadling { Press, can_give, can_tie, two_footed }
 
@@ -17,6 +17,15 @@ pub data Treadles { count: Count, feet: Feet }
 
 pub type Footwork = presses(List<Press>) | too_many_sheds(Size)
 
+// A lift plan as the choice of treadles sees it: a row for each pick, and the different sheds.
+pub type Shedding { shafts: Size, rows: List<Row>, sheds: List<Shed> }
+  claim are_different(@sheds, @shafts)
+    and are_heaviest_first(@sheds)
+    and are_sheds_of(@sheds, @rows)
+
+// How the tie-up is to be found, if there can be one.
+type Approach = treadle_each | too_few_feet | too_few_pairs | search
+
 // The presses take no treadle and no foot that she doesn't have.
 pub spec fn Treadles.allow(self, presses: [Press]) -> Bool {
   every press in presses {
@@ -24,19 +33,11 @@ pub spec fn Treadles.allow(self, presses: [Press]) -> Bool {
   }
 }
 
-pub fn Treadles.plan(self, draft: Draft) -> Footwork {
+pub fn Shedding.of(draft: Draft) -> Shedding {
   proved require draft.has_no_slips(), draft.fits_on(draft.threading.size)
   claim terminates
-  claim cost.wait_time() <= 0s
-  claim never panics except ["deep recursion", prelude.Slice.sum]
-  claim if result is :presses(presses) { @allow(presses) and can_give(presses, draft.lifts) }
-
-  // If there's any way, it finds one, and no more of its picks take two feet.
-  claim every other: List<Press> {
-    if @allow(other) and can_give(other, draft.lifts) {
-      result is :presses(presses) and two_footed(presses) <= two_footed(other)
-    }
-  }
+  claim never panics
+  claim result.stands_for(draft.lifts)
 
   shafts = draft.highest_shaft()
   rows = draft.lifts.map(lift => row_of(lift, shafts))
@@ -47,8 +48,40 @@ pub fn Treadles.plan(self, draft: Draft) -> Footwork {
   }
 
   prove are_rows_of(rows, draft.lifts, shafts)
-
   sheds = different_sheds(rows)
+  Shedding { shafts, rows, sheds }
+}
+
+pub spec fn Shedding.stands_for(self, lifts: [Set<Shaft>]) -> Bool {
+  are_rows_of(@rows, lifts, @shafts)
+}
+
+// Each shed needs a treadle, or a pair of them that no other has.
+fn Treadles.approach_to(self, sheds: [Shed]) -> Approach {
+  if sheds.size <= @count { return :treadle_each }
+  if @feet == 1 { return :too_few_feet }
+  if 2 * sheds.size > i128(@count) * (i128(@count) + 1) { :too_few_pairs } else { :search }
+}
+
+// Says whether `plan` will search for the tie-up, and that isn't known to be quick.
+pub fn Treadles.may_take_long(self, shedding: Shedding) -> Bool {
+  @approach_to(shedding.sheds) is :search and not choose_method.is_quick(shedding.shafts, @count)
+}
+
+pub fn Treadles.plan(self, draft: Draft, shedding: Shedding) -> Footwork {
+  proved require shedding.stands_for(draft.lifts)
+  claim terminates
+  claim never panics except ["deep recursion", prelude.Slice.sum]
+  claim if result is :presses(presses) { @allow(presses) and can_give(presses, draft.lifts) }
+
+  // If there's any way, it finds one, and no more of its picks take two feet.
+  claim every other: List<Press> {
+    if @allow(other) and can_give(other, draft.lifts) {
+      result is :presses(presses) and two_footed(presses) <= two_footed(other)
+    }
+  }
+
+  Shedding { shafts, rows, sheds } = shedding
   prove every other: List<Press> {
     if @allow(other) and can_give(other, draft.lifts) {
       @can_work(widest_ties(other, draft.lifts, @count, shafts), sheds)
@@ -69,11 +102,6 @@ pub fn Treadles.plan(self, draft: Draft) -> Footwork {
   :presses(presses)
 }
 
-// Each shed needs a treadle or a pair of them that no other has.
-fn Treadles.has_pairs_for(self, sheds: Size) -> Bool {
-  2 * sheds <= i128(@count) * (i128(@count) + 1)
-}
-
 // She has the treadles and the feet to make every shed with this tie-up.
 spec fn Treadles.can_work(self, ties: Ties, sheds: [Shed]) -> Bool {
   ties.rows.size <= @count and every shed in sheds { @can_make(ties, shed.row) }
@@ -86,7 +114,6 @@ spec fn Treadles.can_make(self, ties: Ties, row: [Bool]) -> Bool {
 fn Treadles.best_tie_up(self, sheds: [Shed], shafts: Size) -> TieUp? {
   proved require are_different(sheds, shafts), are_heaviest_first(sheds)
   claim terminates
-  claim cost.wait_time() <= 0s
   claim never panics except ["deep recursion", prelude.Slice.sum]
   claim if result is some(rows) { is_wide(rows, shafts) and @can_work(Ties { rows }, sheds) }
   claim every other: Ties {
@@ -95,28 +122,28 @@ fn Treadles.best_tie_up(self, sheds: [Shed], shafts: Size) -> TieUp? {
     }
   }
 
-  if sheds.size <= @count { return sheds.map(shed => shed.row) }
+  match @approach_to(sheds) {
+    :treadle_each => sheds.map(shed => shed.row)
+    :too_few_feet => {
+      spec task = Task.new(sheds, shafts, @count)
+      prove every other: Ties {
+        if task.is_met_by(other) { not @can_work(other, sheds) }
+      } by {
+        tie_up_task.some_shed_takes_two(task, other)
+      }
 
-  task = Task.new(sheds, shafts, @count)
-  if @feet == 1 {
-    prove every other: Ties {
-      if task.is_met_by(other) { not @can_work(other, sheds) }
-    } by {
-      tie_up_task.some_shed_takes_two(task, other)
+      none
     }
+    :too_few_pairs => {
+      spec task = Task.new(sheds, shafts, @count)
+      prove every other: Ties {
+        if task.is_met_by(other) { false }
+      } by {
+        tie_up_task.pairs_run_out(task, other)
+      }
 
-    return none
-  }
-
-  if not @has_pairs_for(sheds.size) {
-    prove every other: Ties {
-      if task.is_met_by(other) { false }
-    } by {
-      tie_up_task.pairs_run_out(task, other)
+      none
     }
-
-    return none
+    :search => choose_method.search(Task.new(sheds, shafts, @count))?.tie_up
   }
-
-  choose_method.search(task)?.tie_up
 }

@@ -3,21 +3,23 @@ import ../draft { Place, Shaft }
 import ../made_up { draft_of }
 import ./tie_up_and_treadling { Treadling }
 
+fn Treadles.footwork_for(self, draft: Draft) -> Footwork { @plan(draft, Shedding.of(draft)) }
+
 test "if there are treadles enough, each different shed gets one" {
   draft = draft_of([1, 2], [[1], [], [2], [1, 2], [1], [2], [1]])
-  expect Treadles { count: each(3, 4, Int.max_value()), feet: each(1, 2) }.plan(draft)
+  expect Treadles { count: each(3, 4, Int.max_value()), feet: each(1, 2) }.footwork_for(draft)
     == :presses([[0], [], [1], [2], [0], [1], [0]])
 }
 
 test "a pick that raises nothing isn't counted as a shed" {
   draft = draft_of([1, 2], [[1], [], [2], [1, 2], [1]])
-  expect Treadles { count: 2, feet: 1 }.plan(draft) == :too_many_sheds(3)
+  expect Treadles { count: 2, feet: 1 }.footwork_for(draft) == :too_many_sheds(3)
 }
 
 test "it's the picks that are counted, and not the sheds" {
   // The spare treadle could go to 1+2 or to 1+3.
   draft = draft_of([1, 2, 3], [[1], [2], [3], [1, 2], [1, 2], [1, 3], [1, 3], [1, 3]])
-  expect Treadles { count: 4, feet: 2 }.plan(draft) is :presses(presses)
+  expect Treadles { count: 4, feet: 2 }.footwork_for(draft) is :presses(presses)
     and presses.map(press => press.size) == [1, 1, 1, 2, 2, 1, 1, 1]
 }
 
@@ -50,7 +52,7 @@ test "it does as well as trying every tie-up" (seed: u64, count: Few) {
     draft_of([1, 2, 3, 4], picks.map(shed => shafts.filter(at => (shed >> (at - 1)) & 1 == 1)))
   treadles = Treadles { count, feet: if rng.chance(0.2) { 1 } else { 2 } }
 
-  match treadles.plan(draft) {
+  match treadles.footwork_for(draft) {
     :too_many_sheds(sheds) => {
       expect fewest_by_trying(picks, treadles, []) is none
       expect sheds == Set.of(picks).count(shed => shed != 0)
@@ -67,7 +69,7 @@ test "there's no limit on the shafts or the treadles" {
   shafts = List.filled_by(70, at => Shaft(at + 1))
   draft =
     draft_of(shafts.map(shaft => Place(shaft)), shafts.map(shaft => [shaft]) + [[1, 70], [69, 70]])
-  expect Treadles { count: 71, feet: 2 }.plan(draft) is :presses(presses)
+  expect Treadles { count: 71, feet: 2 }.footwork_for(draft) is :presses(presses)
     and presses.count(press => press.size == 2) == 1
 }
 
@@ -76,7 +78,7 @@ test "summer and winter on sixteen shafts gets its skeleton tie-up" {
   var lifts = List<List<Shaft>>()
   for block in blocks { lifts += [[1, 2], [1, block], blocks, [2, block]] }
   draft = draft_of([1, 2] + blocks.map(block => Place(block)), lifts)
-  expect Treadles { count: 18, feet: 2 }.plan(draft) is :presses(presses)
+  expect Treadles { count: 18, feet: 2 }.footwork_for(draft) is :presses(presses)
     and presses.count(press => press.size == 2) == 28
 }
 
@@ -84,7 +86,7 @@ test "seventeen sheds that each leave down just one or two of eight shafts" {
   shafts: List<Shaft> = [1, 2, 3, 4, 5, 6, 7, 8]
   sheds = [111, 175, 251, 237, 190, 191, 235, 125, 250, 123, 63, 187, 249, 239, 189, 246, 127]
   lifts = sheds.map(shed => shafts.filter(at => (shed >> (at - 1)) & 1 == 1))
-  expect Treadles { count: 10, feet: 2 }.plan(draft_of([1, 2, 3, 4, 5, 6, 7, 8], lifts))
+  expect Treadles { count: 10, feet: 2 }.footwork_for(draft_of([1, 2, 3, 4, 5, 6, 7, 8], lifts))
       is :presses(presses)
     and presses.count(press => press.size == 2) == 12
 }

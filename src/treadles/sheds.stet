@@ -54,6 +54,19 @@ pub spec fn are_heaviest_first(sheds: [Shed]) -> Bool {
   }
 }
 
+// The sheds are just the rows that raise something, and they count each one's picks.
+pub spec fn are_sheds_of(sheds: [Shed], rows: [List<Bool>]) -> Bool {
+  (every shed in sheds { rows.has(shed.row) })
+    and (every row in rows {
+      if row.has(true) {
+        any shed in sheds { shed.row == row }
+      }
+    })
+    and every ties: Ties {
+      ties.cost(sheds) == rows.count(row => row.has(true) and not ties.make_alone(row))
+    }
+}
+
 pub fn row_of(lift: Set<Shaft>, shafts: Size) -> Row {
   List.filled_by(shafts, at => lift.has(at + 1))
 }
@@ -65,17 +78,7 @@ pub fn different_sheds(rows: [Row]) -> List<Shed> {
     if is_wide(rows, shafts) { are_different(result, shafts) }
   }
 
-  claim are_heaviest_first(result)
-  claim every shed in result { rows.has(shed.row) }
-  claim every row in rows {
-    if row.has(true) {
-      any shed in result { shed.row == row }
-    }
-  }
-
-  claim every ties: Ties {
-    ties.cost(result) == rows.count(row => row.has(true) and not ties.make_alone(row))
-  }
+  claim are_heaviest_first(result) and are_sheds_of(result, rows)
 
   var sheds = List<Shed>()
   for pick, row in rows {
