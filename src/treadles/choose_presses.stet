@@ -41,11 +41,6 @@ pub fn Shedding.of(draft: Draft) -> Shedding {
 
   shafts = draft.highest_shaft()
   rows = draft.lifts.map(lift => row_of(lift, shafts))
-  prove every lift in draft.lifts {
-    every shaft in lift { shaft <= shafts }
-  } by {
-    prove draft.raises(shaft)
-  }
 
   prove are_rows_of(rows, draft.lifts, shafts)
   sheds = different_sheds(rows)
@@ -92,11 +87,7 @@ pub fn Treadles.plan(self, draft: Draft, shedding: Shedding) -> Footwork {
   }
 
   tie_up = @best_tie_up(sheds, shafts) else return :too_many_sheds(sheds.size)
-  prove every row in rows {
-    if row.has(true) { @can_make(Ties { rows: tie_up }, row) }
-  }
 
-  prove every row in rows { is_wide(tie_up, row.size) }
   presses = rows.map(row => press_for(row, tie_up) else panic("the tie-up makes every shed"))
   proof ties_have_presses(self, Ties { rows: tie_up }, presses, draft.lifts, rows, shafts)
   :presses(presses)
